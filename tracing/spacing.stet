@@ -1,0 +1,77 @@
+// Where contours cross the edge between two neighbouring samples.
+//
+// A position is a whole number of steps from the lower sample. No two crossings share a position,
+// and none is on a sample, which is why contours never touch and no ring collapses to a line.
+
+// An F64 has 53 bits. A position takes 28 of them, and leaves 25 for the sample's row or column.
+pub const steps = 1 << 28
+
+// Replaces `positions` with those of `levels`, which rise from above `low` up to at most `high`.
+pub fn place(levels: [F64], low: F64, high: F64, edit positions: List<Int>) {
+  require levels.size < steps
+
+  claim positions.size == levels.size
+  claim are_apart(positions)
+
+  positions.clear()
+  for level in levels { positions.push(interpolate(level, low, high)) }
+  spread(edit positions)
+}
+
+fn interpolate(level: F64, low: F64, high: F64) -> Int {
+  // Halving keeps the difference of huge samples finite, but would lose that of tiny ones.
+  scale = if (high - low).is_finite() { 1.0 } else { 0.5 }
+  fraction = (level * scale - low * scale) / (high * scale - low * scale)
+  (fraction * F64(steps) + 0.5).to_int(0, steps) else panic("a level is between its two samples")
+}
+
+// Moves positions off the samples and off each other.
+fn spread(edit positions: [Int]) {
+  require positions.size < steps
+
+  claim are_apart(positions)
+  claim if are_apart(old positions) { positions == old positions }
+  claim if are_in_order(old positions) {
+    every i, position in positions { (position - (old positions)[i]).abs() <= positions.size }
+  }
+
+  spec wanted = old positions
+  var previous = 0
+  for i in 0..positions.size {
+    invariant every j in i..positions.size { positions[j] == wanted[j] }
+    invariant previous == if i == 0 { 0 } else { positions[i - 1] }
+    invariant if are_apart(wanted) {
+      every j in 0..i { positions[j] == wanted[j] }
+    }
+
+    invariant if are_in_order(wanted) {
+      every j in 0..i {
+        wanted[j] - positions.size <= positions[j] <= wanted[j] + j + 1
+      }
+    }
+
+    proof if are_apart(wanted) { leaves_room(wanted, i) }
+    last_with_room = steps - (positions.size - i)
+    previous = min(max(positions[i], previous + 1), last_with_room)
+    positions[i] = previous
+  }
+}
+
+pub spec fn are_apart(positions: [Int]) -> Bool {
+  (every position in positions { 0 < position < steps })
+    and every i in 1..positions.size { positions[i - 1] < positions[i] }
+}
+
+spec fn are_in_order(positions: [Int]) -> Bool {
+  (every position in positions { 0 <= position <= steps })
+    and every i in 1..positions.size { positions[i - 1] <= positions[i] }
+}
+
+proof fn leaves_room(positions: [Int], i: Int) {
+  require are_apart(positions), 0 <= i < positions.size
+  decreases positions.size - i
+
+  claim positions[i] <= steps - (positions.size - i)
+
+  if i + 1 < positions.size { leaves_room(positions, i + 1) }
+}

@@ -1,0 +1,34 @@
+fn placed(levels: [F64], low: F64, high: F64) -> List<Int> {
+  var positions: List<Int> = [7]
+  place(levels, low, high, edit positions)
+  positions
+}
+
+test "crossings are interpolated linearly" {
+  expect placed([12.0, 14.0], 10.0, 18.0) == [steps / 4, steps / 2]
+}
+
+test "a crossing stops one step short of a sample that's on its level" {
+  expect placed([1.0], 0.0, 1.0) == [steps - 1]
+}
+
+test "levels that are too close to tell apart keep their order" {
+  expect placed([1.0, 2.0, 3.0], 0.0, 1e300) == [1, 2, 3]
+  expect placed([1.0, 2.0, 3.0], -1e300, 3.0) == [steps - 3, steps - 2, steps - 1]
+  expect placed([1.0, 2.0], -1e300, 1e300) == [steps / 2, steps / 2 + 1]
+}
+
+test "the largest and smallest samples are interpolated correctly" {
+  huge = F64.max_value()
+  expect placed([0.0, huge / 2.0], -huge, huge) == [steps / 2, steps / 4 * 3]
+
+  tiny = F64.from_bits(1)
+  expect placed([tiny], 0.0, 4.0 * tiny) == [steps / 4]
+}
+
+test "any level between two finite samples has a position" (a: F64, b: F64, c: F64) {
+  [low, level, high] = [a, b, c].sorted() else panic("there are three")
+  if low.is_finite() and high.is_finite() and low < level {
+    expect 0 < placed([level], low, high)[0] < steps
+  }
+}
