@@ -1,0 +1,74 @@
+import contours { Point }
+import ./grids { Grid, path_text }
+
+fn paths(rows: [Str], levels: [F64]) -> List<Text> {
+  Grid.of(rows).lines(levels).map(line => path_text(line.points))
+}
+
+test "a hill has a closed line that runs counterclockwise" {
+  [line] = Grid.of(["000", "040", "000"]).lines([2.0]) else panic("expected one line")
+  expect line.level == 2.0 and line.is_closed()
+  expect path_text(line.points) == "1,0.5 1.5,1 1,1.5 0.5,1 1,0.5"
+}
+
+test "a slope has an open line for each level, lowest first" {
+  lines = Grid.of(["40", "40", "40"]).lines([3.0, 1.0, 3.0, 9.0])
+  expect lines.map(line => line.level) == [1.0, 3.0]
+  expect path_text(lines[0].points) == "0.75,0 0.75,1 0.75,2" and not lines[0].is_closed()
+}
+
+test "a line stops at a cell that has a missing corner" {
+  expect paths(["40", "40", "4.", "40", "40"], [2.0]) == ["0.5,0 0.5,1", "0.5,3 0.5,4"]
+}
+
+test "a saddle joins its high corners if its mean is at least the level" {
+  expect paths(["40", "04"], [2.0]) == ["0.5,0 1,0.5", "0.5,1 0,0.5"]
+  expect paths(["40", "04"], [3.0]) == ["0.25,0 0,0.25", "0.75,1 1,0.75"]
+}
+
+test "a sample on a level is above it" {
+  expect paths(["111", "121", "111"], [1.0]).is_empty()
+
+  [line] = Grid.of(["000", "010", "000"]).lines([1.0]) else panic("expected one line")
+  expect line.points.size == 5
+  expect line.points.all(point => 0.0 < (point.x - 1.0).hypot(point.y - 1.0) < 1e-8)
+}
+
+test "a grid with no cells has no lines" {
+  (width, height) = each((0, 0), (0, 5), (5, 0), (1, 5), (5, 1))
+  expect contours.lines(width, height, [1.5], (x, y) => F64(x + y)).is_empty()
+}
+
+test "each sample is asked for once, row by row" {
+  var asked = List<(Int, Int)>()
+  _ = contours.lines(3, 2, [0.5, 1.5], (x, y) => {
+    asked.push((x, y))
+    F64(x)
+  })
+
+  expect asked == [(0, 0), (1, 0), (2, 0), (0, 1), (1, 1), (2, 1)]
+}
+
+test "bad sizes, levels and samples are refused" {
+  too_long = contours.max_side + 1
+  expect contours.lines(-1, 2, [], (_, _) => 0.0) fails :size_out_of_range(-1, 2)
+  expect contours.lines(2, too_long, [], (_, _) => 0.0) fails :size_out_of_range(2, _)
+
+  bad = each(F64.nan(), F64.infinity(), -F64.infinity())
+  expect contours.lines(2, 2, [1.0, bad], (_, _) => 0.0) fails :level_not_finite(1)
+  expect contours.lines(3, 2, [], (x, y) => if x + y == 3 {
+    bad
+  } else {
+    0.0
+  }) fails :sample_not_finite(2, 1)
+}
+
+data Unreadable { row: Int }
+
+fn read_sample(y: Int) -> F64? {
+  if y == 1 { fail Unreadable { row: y } } else { 0.0 }
+}
+
+test "the sample function's own failure reaches the caller" {
+  expect contours.lines(2, 3, [], (_, y) => read_sample(y)) fails Unreadable { row: 1 }
+}

@@ -1,0 +1,11 @@
+// What tracing returns.
+
+// Sample (x, y) is at the point (x, y).
+pub data Point { x: F64, y: F64 }
+
+// A contour, which has higher ground on its left if y points up.
+pub data Line { level: F64, points: List<Point> }
+
+// A closed line repeats its first point at the end. An open one has both ends on the edge of the
+// known data.
+pub fn Line.is_closed(self) -> Bool { @points.first() == @points.last() }
