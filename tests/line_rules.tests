@@ -1,0 +1,103 @@
+// Checks the rules about lines on generated grids.
+
+import contours { Line, Point }
+import ./geometry { Exact, are_disjoint, segments_of, unit }
+import ./grids { Grid, Recipe }
+
+pub fn expect_line_rules(grid: Grid, lines: [Line]) {
+  expect are_disjoint(lines.flat_map(line => segments_of(line.points)))
+  for line in lines {
+    expect line.points.size >= 2
+    ends = [line.points[0], line.points[line.points.size - 1]]
+    expect line.is_closed() or ends.all(end => is_on_rim(grid, Exact.of(end)))
+  }
+}
+
+// Whether a point has a known cell on one side and not on the other.
+fn is_on_rim(grid: Grid, point: Exact) -> Bool {
+  (x, y) = (point.x / unit, point.y / unit)
+  if point.x % unit == 0 { return grid.has_cell(x - 1, y) != grid.has_cell(x, y) }
+  point.y % unit == 0 and grid.has_cell(x, y - 1) != grid.has_cell(x, y)
+}
+
+test "lines never meet, and each closes or ends at the edge of the data" (recipe: Recipe) {
+  (grid, levels) = recipe.make()
+  expect_line_rules(grid, grid.lines(levels))
+}
+
+type Compass = south | east | north | west
+
+// The textbook's table. From its lowest bit, a case says whether the southwest, southeast,
+// northeast and northwest corners are at or above the level.
+fn textbook_case(case: Int, is_center_above: Bool) -> List<(Compass, Compass)> {
+  match case {
+    1 => [(:south, :west)]
+    2 => [(:east, :south)]
+    3 => [(:east, :west)]
+    4 => [(:north, :east)]
+    5 if is_center_above => [(:south, :east), (:north, :west)]
+    5 => [(:south, :west), (:north, :east)]
+    6 => [(:north, :south)]
+    7 => [(:north, :west)]
+    8 => [(:west, :north)]
+    9 => [(:south, :north)]
+    10 if is_center_above => [(:west, :south), (:east, :north)]
+    10 => [(:east, :south), (:west, :north)]
+    11 => [(:east, :north)]
+    12 => [(:west, :east)]
+    13 => [(:south, :east)]
+    14 => [(:west, :south)]
+    else => []
+  }
+}
+
+// Plain marching squares for one level, a cell at a time.
+fn textbook_segments(grid: Grid, level: F64) -> List<(Point, Point)> {
+  var segments = List<(Point, Point)>()
+  for y in 0..grid.height {
+    for x in 0..grid.width {
+      corners =
+        [(x, y), (x + 1, y), (x + 1, y + 1), (x, y + 1)].filter_map(((i, j)) => grid.at(i, j))
+      [sw, se, ne, nw] = corners else continue
+      case = Int(sw >= level) + 2 * Int(se >= level) + 4 * Int(ne >= level) + 8 * Int(nw >= level)
+      points = [
+        Point { x: F64(x) + (level - sw) / (se - sw), y: F64(y) },
+        Point { x: F64(x + 1), y: F64(y) + (level - se) / (ne - se) },
+        Point { x: F64(x) + (level - nw) / (ne - nw), y: F64(y + 1) },
+        Point { x: F64(x), y: F64(y) + (level - sw) / (nw - sw) },
+      ]
+
+      for (from, to) in textbook_case(case, corners.sum() / 4.0 >= level) {
+        segments.push((points[Int(from)], points[Int(to)]))
+      }
+    }
+  }
+
+  segments
+}
+
+// Rounding can move a point by half a unit, and keeping it apart by a unit for each level.
+fn is_near(a: Point, b: Point, level_count: Int) -> Bool {
+  (a.x - b.x).hypot(a.y - b.y) <= F64(level_count + 1) / F64(unit)
+}
+
+// The textbook's arithmetic overflows on extreme values, so those are left to the test above.
+test "lines have the textbook's segments, each once" (recipe: Recipe, has_ties: Bool) {
+  (grid, levels) = Recipe { ..recipe, values: if has_ties { :digits } else { :fractions } }.make()
+  lines = grid.lines(levels)
+  expect lines.map(line => line.level).is_sorted()
+
+  var expected = levels.map(level => textbook_segments(grid, level))
+  for line in lines {
+    edit remaining = expected[levels.find(line.level) else panic("that isn't one of the levels")]
+    for i in 1..line.points.size {
+      found = remaining.find_where(
+        ((from, to)) => is_near(from, line.points[i - 1], levels.size)
+          and is_near(to, line.points[i], levels.size)
+      )
+      remaining.remove(found else panic("the textbook doesn't have this segment"))
+    }
+  }
+
+  expect expected.all(remaining => remaining.is_empty())
+}
