@@ -2,7 +2,7 @@
 // it to the next. Each is computed once, and shared by the cells on both sides.
 
 import arrays
-import ./cell { Cell, center_value }
+import ./cell { Cell, Side, center_value }
 import ./levels { Levels }
 import ./shapes { Point }
 import ./spacing
@@ -10,17 +10,23 @@ import ./spacing
 // `next` is the index of the contour's next crossing, or none if the known data ends here.
 pub data Crossing { point: Point, level: Size, next: Size? = none }
 
-pub data Mesh { crossings: List<Crossing> = [] }
+// A side of a known cell that has no known cell beyond it. It starts at (x, y), and has the cell on
+// its left.
+pub data RimEdge { x: Int, y: Int, side: Side, edge: Edge }
+
+pub data Mesh { crossings: List<Crossing> = [], rim: List<RimEdge> = [] }
 
 // A known sample.
 data Corner { x: Int, y: Int, value: F64, band: Size }
 
 // The edge between two samples, with the band at each end. Its crossings are stored in order of
 // level, starting at `first`.
-data Edge { from: Size, to: Size, first: Size }
+pub data Edge { from: Size, to: Size, first: Size }
 
 // Returns the index of the edge's crossing of a level.
-fn Edge.crossing(self, level: Int) -> Size { @first + level - min(@from, @to) }
+pub fn Edge.crossing(self, level: Int) -> Size { @first + level - min(@from, @to) }
+
+pub fn Edge.crossing_count(self) -> Size { (@to - @from).abs() }
 
 fn Edge.reversed(self) -> Edge { Edge { from: @to, to: @from, first: @first } }
 
@@ -50,18 +56,22 @@ pub fn Mesh.new<E>(
       upper[x] = sample(x, y).map(value => Corner { x, y, value, band: levels.band_of(value) })
     }
 
-    sweep.add_row(lower, upper)
+    sweep.add_row(y - 1, lower, upper)
   }
 
+  // A row of missing samples closes the rim along the top.
+  lower.fill(none)
+  sweep.add_row(height - 1, upper, lower)
   take sweep.mesh
 }
 
-fn Sweep.add_row(edit self, lower: [Corner?], upper: [Corner?]) {
+// Adds the cells between the rows y and y + 1.
+fn Sweep.add_row(edit self, y: Int, lower: [Corner?], upper: [Corner?]) {
   var last_right: Edge? = none
   for x in 0..lower.size {
     corners = known_corners(lower, upper, x) else {
-      @tops[x] = none
-      last_right = none
+      if @tops[x].take() is some(edge) { @mesh.rim.push(RimEdge { x: x + 1, y, side: 2, edge }) }
+      if last_right.take() is some(edge) { @mesh.rim.push(RimEdge { x, y, side: 1, edge }) }
       continue
     }
 
@@ -70,6 +80,9 @@ fn Sweep.add_row(edit self, lower: [Corner?], upper: [Corner?]) {
     top = @add_edge(corners[2], corners[3])
     left = last_right?.reversed() else { @add_edge(corners[3], corners[0]) }
     @link_cell(corners, [bottom, right, top, left])
+
+    if @tops[x] is none { @mesh.rim.push(RimEdge { x, y, side: 0, edge: bottom }) }
+    if last_right is none { @mesh.rim.push(RimEdge { x, y: y + 1, side: 3, edge: left }) }
     @tops[x] = top
     last_right = right
   }

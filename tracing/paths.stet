@@ -31,6 +31,10 @@ pub fn Paths.new(mesh: Mesh, levels: Levels) -> Paths {
   paths
 }
 
+pub fn Paths.line_of(self, crossing: Size) -> Size {
+  @line_indexes[crossing] else panic("every crossing is on a line")
+}
+
 fn Paths.follow(edit self, mesh: Mesh, levels: Levels, start: Size) {
   var points = List<Point>(), at = start
   loop {
