@@ -1,7 +1,9 @@
-// Traces contour lines from a grid of samples, by marching squares.
+// Traces contour lines and the filled bands between them from a grid of samples, by marching
+// squares.
 
 pub module
 
+import ./tracing/bands
 import ./tracing/levels { Levels }
 import ./tracing/mesh { Mesh }
 import ./tracing/paths { Paths }
@@ -10,6 +12,12 @@ import ./tracing/spacing
 
 pub type Point = shapes.Point
 pub type Line = shapes.Line
+pub type Polygon = shapes.Polygon
+pub type Band = shapes.Band
+
+// Both lists go from the lowest level to the highest. There's one more band than there are distinct
+// levels, even if some have no polygons.
+pub data Contours { lines: List<Line>, bands: List<Band> }
 
 // In a wider or taller grid, an F64 couldn't hold every point exactly.
 pub const max_side = (1 << 53) / spacing.steps
@@ -36,9 +44,22 @@ Problem is Shown {
   }
 }
 
-// Returns the contours of a grid that's `width` by `height` samples, from the lowest level to the
-// highest. The levels can be in any order. `sample(x, y)` returns none for a missing sample, and is
-// called once for each, row by row.
+// Traces the lines and bands of a grid that's `width` by `height` samples. The levels can be in any
+// order. `sample(x, y)` returns none for a missing sample, and is called once for each, row by row.
+pub fn trace<E>(
+  width: Int,
+  height: Int,
+  levels: [F64],
+  sample: fn(Int, Int) -> F64? fails E,
+) -> Contours fails Problem | E {
+  sorted = checked_levels(levels)
+  mesh = checked_mesh(width, height, sorted, sample)
+  paths = Paths.new(mesh, sorted)
+  filled = bands.fill(mesh, paths, sorted)
+  Contours { lines: paths.into_lines_by_level(), bands: filled }
+}
+
+// Returns the same lines as `trace`, and saves the time and memory that the bands take.
 pub fn lines<E>(
   width: Int,
   height: Int,
@@ -46,9 +67,7 @@ pub fn lines<E>(
   sample: fn(Int, Int) -> F64? fails E,
 ) -> List<Line> fails Problem | E {
   sorted = checked_levels(levels)
-  var paths = Paths.new(checked_mesh(width, height, sorted, sample), sorted)
-  paths.lines.sort_by(line => line.level)
-  take paths.lines
+  Paths.new(checked_mesh(width, height, sorted, sample), sorted).into_lines_by_level()
 }
 
 fn checked_levels(levels: [F64]) -> Levels fails Problem {

@@ -1,6 +1,6 @@
 // Grids for the tests to trace.
 
-import contours { Line, Point }
+import contours { Contours, Line, Point }
 import random
 
 pub data Grid { width: Size, height: Size, samples: List<F64?> }
@@ -29,6 +29,10 @@ pub fn Grid.has_cell(self, x: Int, y: Int) -> Bool {
 
 pub fn Grid.lines(self, levels: [F64]) -> List<Line> {
   contours.lines(@width, @height, levels, (x, y) => @at(x, y))
+}
+
+pub fn Grid.trace(self, levels: [F64]) -> Contours {
+  contours.trace(@width, @height, levels, (x, y) => @at(x, y))
 }
 
 pub fn path_text(points: [Point]) -> Text { points.map(point => "{point.x},{point.y}").join(" ") }

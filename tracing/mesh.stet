@@ -14,7 +14,15 @@ pub data Crossing { point: Point, level: Size, next: Size? = none }
 // its left.
 pub data RimEdge { x: Int, y: Int, side: Side, edge: Edge }
 
-pub data Mesh { crossings: List<Crossing> = [], rim: List<RimEdge> = [] }
+// What's met by a scan along each row of cells, from left to right and just inside their bottom
+// sides. It enters and leaves the known data by the rim edges with these indexes.
+pub type ScanEvent = enter(Size) | cross(Edge) | leave(Size)
+
+pub data Mesh {
+  crossings: List<Crossing> = [],
+  rim: List<RimEdge> = [],
+  scan: List<ScanEvent> = [],
+}
 
 // A known sample.
 data Corner { x: Int, y: Int, value: F64, band: Size }
@@ -71,7 +79,11 @@ fn Sweep.add_row(edit self, y: Int, lower: [Corner?], upper: [Corner?]) {
   for x in 0..lower.size {
     corners = known_corners(lower, upper, x) else {
       if @tops[x].take() is some(edge) { @mesh.rim.push(RimEdge { x: x + 1, y, side: 2, edge }) }
-      if last_right.take() is some(edge) { @mesh.rim.push(RimEdge { x, y, side: 1, edge }) }
+      if last_right.take() is some(edge) {
+        @mesh.scan.push(:leave(@mesh.rim.size))
+        @mesh.rim.push(RimEdge { x, y, side: 1, edge })
+      }
+
       continue
     }
 
@@ -82,7 +94,12 @@ fn Sweep.add_row(edit self, y: Int, lower: [Corner?], upper: [Corner?]) {
     @link_cell(corners, [bottom, right, top, left])
 
     if @tops[x] is none { @mesh.rim.push(RimEdge { x, y, side: 0, edge: bottom }) }
-    if last_right is none { @mesh.rim.push(RimEdge { x, y: y + 1, side: 3, edge: left }) }
+    if last_right is none {
+      @mesh.scan.push(:enter(@mesh.rim.size))
+      @mesh.rim.push(RimEdge { x, y: y + 1, side: 3, edge: left })
+    }
+
+    if bottom.crossing_count() > 0 { @mesh.scan.push(:cross(bottom)) }
     @tops[x] = top
     last_right = right
   }

@@ -5,7 +5,7 @@ import ./mesh { Mesh }
 import ./shapes { Line, Point }
 
 pub type Paths {
-  pub lines: List<Line>,
+  pub readonly lines: List<Line>,
 
   // For each crossing, the index of its line once that has been followed.
   line_indexes: List<Size?>,
@@ -33,6 +33,12 @@ pub fn Paths.new(mesh: Mesh, levels: Levels) -> Paths {
 
 pub fn Paths.line_of(self, crossing: Size) -> Size {
   @line_indexes[crossing] else panic("every crossing is on a line")
+}
+
+pub fn Paths.into_lines_by_level(take self) -> List<Line> {
+  var lines = take @lines
+  lines.sort_by(line => line.level)
+  lines
 }
 
 fn Paths.follow(edit self, mesh: Mesh, levels: Levels, start: Size) {

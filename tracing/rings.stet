@@ -35,7 +35,8 @@ pub fn Rings.new(mesh: Mesh, paths: Paths) -> Rings {
 
   var pinches = List<Pinch>()
   for index, rim in mesh.rim {
-    last = rings.link_along(index)
+    rings.link_along(index)
+    last = rings.last_along(index)
     (x, y) = end_of(rim)
     [left, ahead, right] =
       arrays.map([1, 0, 3], turn => rim_indexes.get((x, y, (rim.side + turn) % 4)))
@@ -67,8 +68,8 @@ fn end_of(rim: RimEdge) -> (Int, Int) {
   (rim.x + [1, 0, -1, 0][rim.side], rim.y + [0, 1, 0, -1][rim.side])
 }
 
-// Links the pieces along a rim edge, and returns the one that reaches its end.
-fn Rings.link_along(edit self, rim_index: Size) -> Piece {
+// Links the pieces along a rim edge, up to the last one.
+fn Rings.link_along(edit self, rim_index: Size) {
   edge = @mesh.rim[rim_index].edge
   var last: Piece = rim_index
   for i in 0..edge.crossing_count() {
@@ -76,8 +77,12 @@ fn Rings.link_along(edit self, rim_index: Size) -> Piece {
     @next[last] = before
     last = after
   }
+}
 
-  last
+// Returns the piece whose ring runs along the end of a rim edge.
+pub fn Rings.last_along(self, rim_index: Size) -> Piece {
+  edge = @mesh.rim[rim_index].edge
+  if edge.crossing_count() == 0 { rim_index } else { @pieces_at(edge, edge.crossing_count() - 1).1 }
 }
 
 // Returns the two sides of the line that's met i-th along an edge, with the nearer one first.

@@ -9,3 +9,10 @@ pub data Line { level: F64, points: List<Point> }
 // A closed line repeats its first point at the end. An open one has both ends on the edge of the
 // known data.
 pub fn Line.is_closed(self) -> Bool { @points.first() == @points.last() }
+
+// One connected part of a band. If y points up, the outline runs counterclockwise and the holes run
+// clockwise. Each repeats its first point at the end. An island in a hole is a polygon of its own.
+pub data Polygon { outline: List<Point>, holes: List<List<Point>> }
+
+// The area where lower <= value < upper. The first band has no lower level, and the last no upper.
+pub data Band { lower: F64?, upper: F64?, polygons: List<Polygon> }
