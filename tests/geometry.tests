@@ -67,6 +67,23 @@ pub fn are_disjoint(segments: [Segment]) -> Bool {
   true
 }
 
+// This is twice the ring's area, and is negative if it runs clockwise.
+pub fn double_area(ring: [Segment]) -> i128 {
+  ring.sum(segment => segment.side_of(Exact { x: 0, y: 0 }))
+}
+
+// Returns how many times some rings wind counterclockwise around a point. One that's on a ring
+// counts as being very slightly to the right, and even more slightly above.
+pub fn winding(rings: [Segment], point: Exact) -> Int {
+  var turns = 0
+  for segment in rings {
+    if segment.from.y <= point.y < segment.to.y and segment.side_of(point) > 0 { turns += 1 }
+    if segment.to.y <= point.y < segment.from.y and segment.side_of(point) < 0 { turns -= 1 }
+  }
+
+  turns
+}
+
 fn path(pairs: [(Int, Int)]) -> List<Segment> {
   segments_of(pairs.map(((x, y)) => Point { x: F64(x), y: F64(y) }))
 }

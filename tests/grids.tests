@@ -41,7 +41,7 @@ pub fn path_text(points: [Point]) -> Text { points.map(point => "{point.x},{poin
 // overflow, and crossings are too close to tell apart.
 pub type Values = digits | fractions | extremes
 
-pub type Length = Int where 2 <= it <= 8
+pub type Length = Int where 2 <= it <= 16
 pub type GapPercent = Int where 0 <= it <= 25
 pub type LevelCount = Int where 1 <= it <= 4
 
