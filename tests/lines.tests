@@ -1,4 +1,4 @@
-import contours { Point }
+import contours { Problem }
 import ./grids { Grid, path_text }
 
 fn paths(rows: [Str], levels: [F64]) -> List<Text> {
@@ -71,4 +71,11 @@ fn read_sample(y: Int) -> F64? {
 
 test "the sample function's own failure reaches the caller" {
   expect contours.lines(2, 3, [], (_, y) => read_sample(y)) fails Unreadable { row: 1 }
+}
+
+test "a refusal says what was wrong" {
+  expect "{Problem.sample_not_finite(2, 1)}"
+    == "the sample at (2, 1) isn't finite; return none if it's missing"
+  expect "{Problem.size_out_of_range(-1, 2)}"
+    == "the grid is -1 by 2, but each side has to be from 0 to 33554432"
 }
