@@ -8,7 +8,8 @@ pub const steps = 1 << 28
 
 // Replaces `positions` with those of `levels`, which rise from above `low` up to at most `high`.
 pub fn place(levels: [F64], low: F64, high: F64, edit positions: List<Int>) {
-  require levels.size < steps
+  require levels.size < steps, low.is_finite(), high.is_finite()
+  require levels.all(level => low < level <= high)
 
   claim positions.size == levels.size
   claim are_apart(positions)
