@@ -1,4 +1,109 @@
 # contours
 
-A Stet package that traces contour lines and filled bands from a grid of samples, by marching
-squares.
+A Stet package that traces contour lines, and the filled bands between them, from a grid of samples
+by marching squares. Lines come back joined into paths, and bands as polygons with their holes.
+
+Add it with `stet add PATH_TO_THIS_FOLDER maps/contours`.
+
+```stet
+import maps/contours
+
+fn main() {
+  // A hill, with one sample missing.
+  rows: List<List<F64?>> = [
+    [0.0, 0.0, 0.0, 0.0],
+    [0.0, 40.0, 0.0, 0.0],
+    [0.0, 0.0, 0.0, none],
+  ]
+
+  traced = contours.trace(4, 3, [10.0, 20.0], (x, y) => rows[y][x])
+
+  for line in traced.lines {
+    points = line.points.map(point => (point.x, point.y))
+    Console.print("level {line.level}: {points}")
+  }
+
+  for i, band in traced.bands {
+    for polygon in band.polygons {
+      Console.print("band {i}: {polygon.outline.size} points, holes: {polygon.holes.size}")
+    }
+  }
+}
+```
+
+```text
+level 10: [(1, 0.25), (1.75, 1), (1, 1.75), (0.25, 1), (1, 0.25)]
+level 20: [(1, 0.5), (1.5, 1), (1, 1.5), (0.5, 1), (1, 0.5)]
+band 0: 11 points, holes: 1
+band 1: 5 points, holes: 1
+band 2: 5 points, holes: 0
+```
+
+demo/main.stet draws a hiking map. Build it with `stet build demo/main.stet -o tmp/demo`, and run
+`tmp/demo > tmp/map.svg`.
+
+## The calls
+
+`trace(width, height, levels, sample)` returns `Contours { lines, bands }`, both from the lowest
+level to the highest. `lines` takes the same arguments, and returns only the lines.
+
+- `width` and `height` count samples, and sample (x, y) is at the point (x, y).
+- `levels` can be in any order, and repeats are dropped.
+- `sample(x, y)` returns a number, or none if it's missing. It's called once for each sample, row by
+  row, and only two rows are kept. If it fails, the call fails in the same way.
+
+| Type | What it holds |
+|-|-|
+| `Line` | `level` and `points`. `is_closed()` says whether it's a loop. |
+| `Band` | `polygons` that cover `lower <= value < upper`. The first band has no `lower`, and the last no `upper`. A band is listed even if it's empty. |
+| `Polygon` | An `outline` and its `holes`. An island in a hole is a polygon of its own. |
+| `Point` | `x` and `y`, as F64s. |
+
+Both calls fail with a `Problem` if a level or a sample is NaN or infinite, if a side is negative or
+over `max_side` (2^25), or if there are more than `max_levels` (2^28 - 1). Beyond those limits, F64s
+couldn't keep the points apart.
+
+## The rules
+
+- **Gaps.** A cell is traced only if all four corners are known. A line that doesn't close has both
+  ends on the edge of those cells.
+- **A sample on a level** is above it. So a peak that's exactly on a level gets a tiny loop, and a
+  pit gets none.
+- **Saddles.** The high corners are joined if the mean of the four is at or above the level.
+- **Winding.** With y pointing up, a line has higher ground on its left, outlines run
+  counterclockwise and holes run clockwise. Loops repeat their first point at the end.
+- **Lines never touch.** Points are interpolated linearly, and rounded to 2^-28 of a cell. One that
+  would land on a sample or on another line's point is moved aside, by at most 2^-28 for each level
+  that crosses that edge. If you round the points further, they may coincide.
+- **Polygons are valid.** No ring touches itself, and each polygon's inside is connected. Two rings
+  of one band touch only where two known cells meet at just a corner.
+- **Boundaries are shared.** Both bands beside a line have exactly its points. Along the edge of the
+  known data, a ring has a point at each sample.
+
+Time grows with the cells plus the points returned, times at most a logarithm, however deeply holes
+nest. A million samples of smooth hills take about 30 ms, and a million of pure noise at nine
+levels, which gives 7 million points, take about a second and a gigabyte.
+
+## What's proved
+
+The proofs are about one value, one edge or one cell.
+
+- Sorting the levels loses none and adds none, and a value's band is above exactly the levels that
+  it's at or above.
+- The crossings on an edge get positions that are strictly between its two samples, and strictly in
+  order of level.
+- In a cell, each contour that comes in goes out, and each way out is used by exactly one contour.
+- The ends of two segments in a cell never alternate around it, at one level or two, even in a
+  saddle. That's the condition for straight segments not to cross.
+
+## What's only tested
+
+Interpolating, turning positions into points, joining cells into lines and rings, and attaching
+holes are only tested. So are the rules about a whole result: that lines never meet and end only at
+the edge of the data, that polygons are valid and tile the known cells, and that bands share their
+lines' points. The tests check those in exact arithmetic, on generated grids with gaps, ties and
+extreme values, and on every two-cell grid of three values and gaps. They also compare the lines
+with the textbook's table of 16 cases. test/large.stet checks areas, holes and time on grids of a
+million samples.
+
+Indexes and arithmetic that aren't proved are checked at run time, and would panic.
