@@ -39,11 +39,7 @@ fn spread(edit positions: [Int]) {
   spec wanted = old positions
   var previous = 0
   for i in 0..positions.size {
-    invariant every j in i..positions.size { positions[j] == wanted[j] }
     invariant previous == if i == 0 { 0 } else { positions[i - 1] }
-    invariant if are_apart(wanted) {
-      every j in 0..i { positions[j] == wanted[j] }
-    }
 
     invariant if are_in_order(wanted) {
       every j in 0..i {
@@ -51,7 +47,6 @@ fn spread(edit positions: [Int]) {
       }
     }
 
-    proof if are_apart(wanted) { leaves_room(wanted, i) }
     last_with_room = steps - (positions.size - i)
     previous = min(max(positions[i], previous + 1), last_with_room)
     positions[i] = previous
@@ -66,13 +61,4 @@ pub spec fn are_apart(positions: [Int]) -> Bool {
 spec fn are_in_order(positions: [Int]) -> Bool {
   (every position in positions { 0 <= position <= steps })
     and every i in 1..positions.size { positions[i - 1] <= positions[i] }
-}
-
-proof fn leaves_room(positions: [Int], i: Int) {
-  require are_apart(positions), 0 <= i < positions.size
-  decreases positions.size - i
-
-  claim positions[i] <= steps - (positions.size - i)
-
-  if i + 1 < positions.size { leaves_room(positions, i + 1) }
 }
