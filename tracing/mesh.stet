@@ -1,7 +1,6 @@
 // Sweeps the grid, two rows at a time, to find each point where a contour crosses an edge and link
 // it to the next. Each is computed once, and shared by the cells on both sides.
 
-import arrays
 import ./cell { Cell, Side, center_value }
 import ./levels { Levels }
 import ./shapes { Point }
@@ -133,8 +132,9 @@ fn coordinate(from: Int, to: Int, position: Int) -> F64 {
 fn Sweep.link_cell(edit self, corners: [Corner; 4], sides: [Edge; 4]) {
   if sides.all(edge => edge.from == edge.to) { return }
 
-  center = @levels.band_of(center_value(arrays.map(corners, corner => corner.value)))
-  cell = Cell { corners: arrays.map(corners, corner => corner.band), center }
+  [a, b, c, d] = corners
+  center = @levels.band_of(center_value([a.value, b.value, c.value, d.value]))
+  cell = Cell { corners: [a.band, b.band, c.band, d.band], center }
   for side, entry in sides {
     // This range is empty unless the side falls.
     for level in entry.to..entry.from {

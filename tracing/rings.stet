@@ -4,7 +4,6 @@
 // band above, and its reverse for the band below. So neighbouring bands can't disagree about a
 // point. The start of each rim edge is a piece too.
 
-import arrays
 import ./levels { Levels }
 import ./mesh { Edge, Mesh, RimEdge }
 import ./paths { Paths }
@@ -38,8 +37,9 @@ pub fn Rings.new(mesh: Mesh, paths: Paths) -> Rings {
     rings.link_along(index)
     last = rings.last_along(index)
     (x, y) = end_of(rim)
-    [left, ahead, right] =
-      arrays.map([1, 0, 3], turn => rim_indexes.get((x, y, (rim.side + turn) % 4)))
+    left = rim_indexes.get((x, y, (rim.side + 1) % 4))
+    ahead = rim_indexes.get((x, y, rim.side))
+    right = rim_indexes.get((x, y, (rim.side + 3) % 4))
     rings.next[last] = left else ahead else right else panic("the rim is made of loops")
     if left is not none and right is some(other_way) { pinches.push(Pinch { last, other_way }) }
   }
