@@ -3,10 +3,10 @@
 A Stet package that traces contour lines, and the filled bands between them, from a grid of samples
 by marching squares. Lines come back joined into paths, and bands as polygons with their holes.
 
-Add it with `stet add PATH_TO_THIS_FOLDER maps/contours`.
+Add it with `stet add PATH_TO_THIS_FOLDER local/contours`.
 
 ```stet
-import maps/contours
+import local/contours
 
 fn main() {
   // A hill, with one sample missing.
