@@ -69,7 +69,9 @@ couldn't keep the points apart.
   ends on the edge of those cells.
 - **A sample on a level** is above it. So a peak that's exactly on a level gets a tiny loop, and a
   pit gets none.
-- **Saddles.** The high corners are joined if the mean of the four is at or above the level.
+- **Saddles.** The high corners are joined if the mean of the four is at or above the level. The
+  mean is rounded, as F64 sums are, so a saddle whose exact mean is within rounding of a level can
+  go either way. Lines and bands still agree, since every level uses the same rounded mean.
 - **Winding.** With y pointing up, a line has higher ground on its left, outlines run
   counterclockwise and holes run clockwise. Loops repeat their first point at the end.
 - **Lines never touch.** Points are interpolated linearly, and rounded to 2^-28 of a cell. One that

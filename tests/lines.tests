@@ -26,6 +26,20 @@ test "a saddle joins its high corners if its mean is at least the level" {
   expect paths(["40", "04"], [3.0]) == ["0.25,0 0,0.25", "0.75,1 1,0.75"]
 }
 
+// Whether a saddle's first line cuts off the low corner at (1, 0).
+fn joins_high_corners(samples: [F64?], level: F64) -> Bool {
+  Grid { width: 2, height: 2, samples }.lines([level])[0].points[1].x == 1.0
+}
+
+test "a saddle follows its rounded mean" {
+  // Both of these exact means are on the level.
+  expect joins_high_corners([5e-324, 0.0, 0.0, 1.5e-323], 5e-324)
+  expect not joins_high_corners([1e-323, 0.0, 0.0, 1e-323], 5e-324)
+
+  // This one is just below it.
+  expect joins_high_corners([2.0, -1e-20, 0.0, 2.0], 1.0)
+}
+
 test "a sample on a level is above it" {
   expect paths(["111", "121", "111"], [1.0]).is_empty()
 
