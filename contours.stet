@@ -52,6 +52,13 @@ pub fn trace<E>(
   levels: [F64],
   sample: fn(Int, Int) -> F64? fails E,
 ) -> Contours fails Problem | E {
+  claim if succeeds { is_traceable(width, height, levels) }
+  claim if is_traceable(width, height, levels) {
+    not fails :too_many_levels
+      and not fails :level_not_finite(_)
+      and not fails :size_out_of_range(_, _)
+  }
+
   sorted = checked_levels(levels)
   mesh = checked_mesh(width, height, sorted, sample)
   paths = Paths.new(mesh, sorted)
@@ -66,8 +73,23 @@ pub fn lines<E>(
   levels: [F64],
   sample: fn(Int, Int) -> F64? fails E,
 ) -> List<Line> fails Problem | E {
+  claim if succeeds { is_traceable(width, height, levels) }
+  claim if is_traceable(width, height, levels) {
+    not fails :too_many_levels
+      and not fails :level_not_finite(_)
+      and not fails :size_out_of_range(_, _)
+  }
+
   sorted = checked_levels(levels)
   Paths.new(checked_mesh(width, height, sorted, sample), sorted).into_lines_by_level()
+}
+
+// The limits are written out as README.md gives them, so that a slip in a constant is caught too.
+spec fn is_traceable(width: Int, height: Int, levels: [F64]) -> Bool {
+  0 <= width <= 1 << 25
+    and 0 <= height <= 1 << 25
+    and levels.size < 1 << 28
+    and every level in levels { level.is_finite() }
 }
 
 fn checked_levels(levels: [F64]) -> Levels fails Problem {

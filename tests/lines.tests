@@ -1,4 +1,4 @@
-import contours { Problem }
+import contours
 import ./grids { Grid, path_text }
 
 fn paths(rows: [Str], levels: [F64]) -> List<Text> {
@@ -51,45 +51,4 @@ test "a sample on a level is above it" {
 test "a grid with no cells has no lines" {
   (width, height) = each((0, 0), (0, 5), (5, 0), (1, 5), (5, 1))
   expect contours.lines(width, height, [1.5], (x, y) => F64(x + y)).is_empty()
-}
-
-test "each sample is asked for once, row by row" {
-  var asked = List<(Int, Int)>()
-  _ = contours.lines(3, 2, [0.5, 1.5], (x, y) => {
-    asked.push((x, y))
-    F64(x)
-  })
-
-  expect asked == [(0, 0), (1, 0), (2, 0), (0, 1), (1, 1), (2, 1)]
-}
-
-test "bad sizes, levels and samples are refused" {
-  too_long = contours.max_side + 1
-  expect contours.lines(-1, 2, [], (_, _) => 0.0) fails :size_out_of_range(-1, 2)
-  expect contours.lines(2, too_long, [], (_, _) => 0.0) fails :size_out_of_range(2, _)
-
-  bad = each(F64.nan(), F64.infinity(), -F64.infinity())
-  expect contours.lines(2, 2, [1.0, bad], (_, _) => 0.0) fails :level_not_finite(1)
-  expect contours.lines(3, 2, [], (x, y) => if x + y == 3 {
-    bad
-  } else {
-    0.0
-  }) fails :sample_not_finite(2, 1)
-}
-
-data Unreadable { row: Int }
-
-fn read_sample(y: Int) -> F64? {
-  if y == 1 { fail Unreadable { row: y } } else { 0.0 }
-}
-
-test "the sample function's own failure reaches the caller" {
-  expect contours.lines(2, 3, [], (_, y) => read_sample(y)) fails Unreadable { row: 1 }
-}
-
-test "a refusal says what was wrong" {
-  expect "{Problem.sample_not_finite(2, 1)}"
-    == "the sample at (2, 1) isn't finite; return none if it's missing"
-  expect "{Problem.size_out_of_range(-1, 2)}"
-    == "the grid is -1 by 2, but each side has to be from 0 to 33554432"
 }

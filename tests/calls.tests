@@ -1,0 +1,76 @@
+// What `trace` and `lines` both owe their caller: how they ask for samples, and what they refuse.
+
+import contours { Line, Problem }
+
+type Call = trace | lines
+
+fn Call.run<E>(
+  self,
+  width: Int,
+  height: Int,
+  levels: [F64],
+  sample: fn(Int, Int) -> F64? fails E,
+) -> List<Line> fails Problem | E {
+  match self {
+    :trace => contours.trace(width, height, levels, sample).lines
+    :lines => contours.lines(width, height, levels, sample)
+  }
+}
+
+test "each sample is asked for once, row by row" {
+  (width, height) = each((3, 2), (1, 4), (4, 1), (0, 3), (130, 70))
+  levels = List.filled_by(each(0, 2), i => F64(i) + 0.5)
+  has_gaps = each(false, true)
+
+  var asked = List<(Int, Int)>()
+  _ = each(Call.all).run(width, height, levels, (x, y) => {
+    asked.push((x, y))
+    if has_gaps and (x + 2 * y) % 5 == 0 { none } else { F64(x % 3) }
+  })
+
+  expect asked == List.filled_by(width * height, i => (i % width, i / width))
+}
+
+test "a side that's negative or too long is refused before any sample is asked for" {
+  bad = each(Int.min_value(), -1, (1 << 25) + 1, Int.max_value())
+  (width, height) = each((bad, 0), (bad, 2), (0, bad), (2, bad))
+  expect each(Call.all).run(width, height, [], no_sample) fails Problem.size_out_of_range(w, h)
+    and (w, h) == (width, height)
+}
+
+fn no_sample(_x: Int, _y: Int) -> F64? { panic("a sample was asked for") }
+
+test "a level that isn't finite is refused" {
+  bad = each(F64.nan(), F64.infinity(), -F64.infinity())
+  call = each(Call.all)
+  expect call.run(2, 2, [1.0, bad], no_sample) fails :level_not_finite(1)
+  expect call.run(0, 0, [bad, bad], no_sample) fails :level_not_finite(0)
+}
+
+test "a sample that isn't finite is refused, even if it's on no known cell" {
+  bad = each(F64.nan(), F64.infinity(), -F64.infinity())
+  other: F64? = each(0.0, none)
+  rows = [[other, other, other], [other, other, bad]]
+  expect each(Call.all).run(3, 2, [], (x, y) => rows[y][x]) fails :sample_not_finite(2, 1)
+}
+
+data Unreadable { row: Int }
+
+test "the sample function's own failure reaches the caller, and ends the call" {
+  var asked = 0
+  expect each(Call.all).run(2, 3, [], (_, y) => {
+    asked += 1
+    if y == 1 { fail Unreadable { row: y } } else { 0.0 }
+  }) fails Unreadable { row: 1 }
+
+  expect asked == 3
+}
+
+test "a refusal says what was wrong" {
+  expect "{Problem.sample_not_finite(2, 1)}"
+    == "the sample at (2, 1) isn't finite; return none if it's missing"
+  expect "{Problem.size_out_of_range(-1, 2)}"
+    == "the grid is -1 by 2, but each side has to be from 0 to 33554432"
+  expect "{Problem.too_many_levels}" == "there are more than 268435455 levels"
+  expect "{Problem.level_not_finite(3)}" == "the level at index 3 isn't finite"
+}
