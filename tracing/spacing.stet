@@ -10,20 +10,72 @@ pub const steps = 1 << 28
 pub fn place(levels: [F64], low: F64, high: F64, edit positions: List<Int>) {
   require levels.size < steps, low.is_finite(), high.is_finite()
   require levels.all(level => low < level <= high)
+  proved require every i in 1..levels.size { levels[i - 1] < levels[i] }
 
   claim positions.size == levels.size
   claim are_apart(positions)
 
+  // A crossing is moved by at most a step for each level, and not at all unless one has to be.
+  claim every i, level in levels {
+    (positions[i] - interpolate(level, low, high)).abs() <= levels.size
+  }
+
+  claim if every i, level in levels {
+    (if i == 0 { 0 } else { interpolate(levels[i - 1], low, high) })
+      < interpolate(level, low, high)
+      < steps
+  } {
+    every i, level in levels { positions[i] == interpolate(level, low, high) }
+  }
+
   positions.clear()
-  for level in levels { positions.push(interpolate(level, low, high)) }
+  for i, level in levels {
+    invariant positions.size == i and are_in_order(positions)
+    invariant every j in 0..i {
+      interpolate(levels[j], low, high) returns _
+        and positions[j] == interpolate(levels[j], low, high)
+    }
+
+    positions.push(interpolate(level, low, high))
+    proof if i > 0 { interpolation_rises(levels[i - 1], level, low, high) }
+  }
+
   spread(edit positions)
 }
 
 fn interpolate(level: F64, low: F64, high: F64) -> Int {
+  claim 0 <= result <= steps
+
+  // It's the nearest step to the plain formula's answer, wherever that doesn't overflow.
+  claim if low < level <= high and (high - low).is_finite() {
+    (F64(result) - (level - low) / (high - low) * F64(steps)).abs() <= 0.500001
+  }
+
   // Halving keeps the difference of huge samples finite, but would lose that of tiny ones.
   scale = if (high - low).is_finite() { 1.0 } else { 0.5 }
   fraction = (level * scale - low * scale) / (high * scale - low * scale)
   (fraction * F64(steps) + 0.5).to_int(0, steps) else panic("a level is between its two samples")
+}
+
+// Rounding never puts a higher level before a lower one.
+proof fn interpolation_rises(a: F64, b: F64, low: F64, high: F64) {
+  require low.is_finite(), high.is_finite(), low < a <= b <= high
+
+  claim if interpolate(a, low, high) returns first and interpolate(b, low, high) returns second {
+    first <= second
+  }
+
+  scale = if (high - low).is_finite() { 1.0 } else { 0.5 }
+  prove low * scale <= a * scale <= b * scale <= high * scale
+  prove (low * scale).is_finite() and (high * scale).is_finite()
+  (rise_a, rise_b, span) =
+    (a * scale - low * scale, b * scale - low * scale, high * scale - low * scale)
+  prove 0.0 <= rise_a <= rise_b <= span
+  if span > 0.0 and span.is_finite() {
+    prove rise_a / span <= rise_b / span
+    prove rise_a / span * F64(steps) <= rise_b / span * F64(steps)
+    prove rise_a / span * F64(steps) + 0.5 <= rise_b / span * F64(steps) + 0.5
+  }
 }
 
 // Moves positions off the samples and off each other.

@@ -32,3 +32,16 @@ test "any level between two finite samples has a position" (a: F64, b: F64, c: F
     expect 0 < placed([level], low, high)[0] < steps
   }
 }
+
+// The claim on `interpolate` leaves these out. Dividing by a power of two changes no ratio.
+test "samples whose difference overflows give the position that smaller ones do" (
+  below: u16,
+  above: u16,
+  share: u16,
+) {
+  huge = F64.max_value()
+  (low, high) = (-huge / (1.0 + F64(below) / 65536.0), huge / (1.0 + F64(above) / 65536.0))
+  level = high * (1.0 - F64(share) / 65536.0) + low * (F64(share) / 65536.0)
+  expect not (high - low).is_finite()
+  expect placed([level], low, high) == placed([level / 1024.0], low / 1024.0, high / 1024.0)
+}
