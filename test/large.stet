@@ -3,11 +3,11 @@
 
 import contours { Contours, Point }
 import random
+import ./audit/lines { audit_lines }
+import ./audit/survey { Mismatch, Survey }
 
 const side = 1001
 const time_limit = 60s
-
-data Mismatch { message: Text }
 
 fn ensure(holds: Bool, message: Str) {
   if not holds { fail Mismatch { message } }
@@ -25,6 +25,19 @@ fn timed(
   elapsed = Clock.monotonic() - start
   Console.print("{name}: {traced.lines.sum(line => line.points.size)} points in {elapsed}")
   ensure(elapsed < time_limit, "{name} took too long")
+  traced
+}
+
+fn audited(
+  name: Str,
+  width: Int,
+  height: Int,
+  levels: [F64],
+  sample: fn(Int, Int) -> F64?,
+) -> Contours {
+  survey = Survey.of(width, height, levels, sample)
+  traced = timed(name, width, height, levels, (x, y) => survey.at(x, y))
+  audit_lines(survey, traced.lines)
   traced
 }
 
@@ -54,7 +67,7 @@ fn most_holes(traced: Contours) -> Int? {
 fn whole_grids() {
   cells = (side - 1) * (side - 1)
   levels = List.filled_by(9, i => F64(i + 1) / 10.0)
-  hills = timed(
+  hills = audited(
     "hills",
     side,
     side,
@@ -64,23 +77,23 @@ fn whole_grids() {
   ensure_area(hills, cells)
 
   var rng = random.new(1)
-  ensure_area(timed("noise", side, side, levels, (_, _) => rng.float()), cells)
+  ensure_area(audited("noise", side, side, levels, (_, _) => rng.float()), cells)
 
-  nested = timed("nested islands", side, side, [0.5], (x, y) => {
+  nested = audited("nested islands", side, side, [0.5], (x, y) => {
     F64(max((x - side / 2).abs(), (y - side / 2).abs()) % 2)
   })
 
   ensure_area(nested, cells)
   ensure(most_holes(nested) == 1, "an island has more than the next one as its hole")
 
-  dots = timed("dots", side, side, [0.5], (x, y) => F64((x % 2) * (y % 2)))
+  dots = audited("dots", side, side, [0.5], (x, y) => F64((x % 2) * (y % 2)))
   ensure_area(dots, cells)
   ensure(most_holes(dots) == cells / 4, "the dots aren't all holes in one polygon")
 }
 
 // Each gap takes four cells, and touches its neighbours at its corners, as on a chessboard.
 fn chessboard_of_gaps() {
-  traced = timed("gaps", side, side, [], (x, y) => {
+  traced = audited("gaps", side, side, [], (x, y) => {
     if x % 2 == 1 and y % 2 == 1 and (x + y) % 4 == 0 { none } else { 0.0 }
   })
 
@@ -89,9 +102,17 @@ fn chessboard_of_gaps() {
   ensure(traced.bands[0].polygons.size == cells / 4, "squares that only touch weren't kept apart")
 }
 
+// Whole numbers put many samples and saddles exactly on a level.
+fn rough_ground(name: Str, width: Int, height: Int, gap_percent: Int) {
+  var rng = random.new(2)
+  _ = audited(name, width, height, [1.0, 2.0, 2.5], (_, _) => {
+    if rng.below(100) < gap_percent { none } else { F64(rng.below(5)) }
+  })
+}
+
 fn many_levels() {
   levels = List.filled_by(1_000_000, i => F64(i + 1))
-  traced = timed("a million levels in one cell", 2, 2, levels, (x, _) => F64(x) * 1e300)
+  traced = audited("a million levels in one cell", 2, 2, levels, (x, _) => F64(x) * 1e300)
   ensure_area(traced, 1)
   ensure(traced.bands.all(band => band.polygons.size == 1), "a band is missing")
 }
@@ -108,6 +129,9 @@ fn tallest_grid() {
 fn main() {
   whole_grids()
   chessboard_of_gaps()
+  rough_ground("ties and gaps", side, side, 7)
+  rough_ground("a wide strip", 200_000, 4, 2)
+  rough_ground("a tall strip", 4, 200_000, 2)
   many_levels()
   tallest_grid()
 }

@@ -1,6 +1,7 @@
 // Checks the rules about lines on generated grids.
 
 import contours { Line, Point }
+import ../test/audit/textbook { textbook_case }
 import ./geometry { Exact, are_disjoint, segments_of, unit }
 import ./grids { Grid, Recipe }
 
@@ -23,32 +24,6 @@ fn is_on_rim(grid: Grid, point: Exact) -> Bool {
 test "lines never meet, and each closes or ends at the edge of the data" (recipe: Recipe) {
   (grid, levels) = recipe.make()
   expect_line_rules(grid, grid.lines(levels))
-}
-
-type Compass = south | east | north | west
-
-// The textbook's table. From its lowest bit, a case says whether the southwest, southeast,
-// northeast and northwest corners are at or above the level.
-fn textbook_case(case: Int, is_center_above: Bool) -> List<(Compass, Compass)> {
-  match case {
-    1 => [(:south, :west)]
-    2 => [(:east, :south)]
-    3 => [(:east, :west)]
-    4 => [(:north, :east)]
-    5 if is_center_above => [(:south, :east), (:north, :west)]
-    5 => [(:south, :west), (:north, :east)]
-    6 => [(:north, :south)]
-    7 => [(:north, :west)]
-    8 => [(:west, :north)]
-    9 => [(:south, :north)]
-    10 if is_center_above => [(:west, :south), (:east, :north)]
-    10 => [(:east, :south), (:west, :north)]
-    11 => [(:east, :north)]
-    12 => [(:west, :east)]
-    13 => [(:south, :east)]
-    14 => [(:west, :south)]
-    else => []
-  }
 }
 
 // Plain marching squares for one level, a cell at a time.
