@@ -3,6 +3,7 @@
 
 import contours { Contours, Point }
 import random
+import ./audit/bands { audit_bands }
 import ./audit/lines { audit_lines }
 import ./audit/survey { Mismatch, Survey }
 
@@ -38,6 +39,7 @@ fn audited(
   survey = Survey.of(width, height, levels, sample)
   traced = timed(name, width, height, levels, (x, y) => survey.at(x, y))
   audit_lines(survey, traced.lines)
+  audit_bands(survey, traced)
   traced
 }
 

@@ -1,7 +1,8 @@
 // The audits judge the large grids. Here they have to accept what the slow checks accept, and to
 // refuse results that have been damaged.
 
-import contours { Line }
+import contours { Line, Polygon }
+import ../test/audit/bands { audit_bands }
 import ../test/audit/lines { audit_lines }
 import ../test/audit/survey { Mismatch, Survey }
 import ./grids { Grid, Recipe }
@@ -14,7 +15,9 @@ fn survey_of(grid: Grid, levels: [F64]) -> Survey {
 test "generated grids pass the audits" (recipe: Recipe, has_ties: Bool) {
   (grid, levels) = Recipe { ..recipe, values: if has_ties { :digits } else { :fractions } }.make()
   survey = survey_of(grid, levels)
-  expect audit_lines(survey, survey.trace().lines) succeeds
+  traced = survey.trace()
+  expect audit_lines(survey, traced.lines) succeeds
+  expect audit_bands(survey, traced) succeeds
 }
 
 type LineDamage = lost | repeated | reversed | cut_in_two | moved | on_a_sample | out_of_order
@@ -37,4 +40,38 @@ test "the audit refuses damaged lines" {
   }
 
   expect audit_lines(survey, lines) fails Mismatch { .. }
+}
+
+type BandDamage = lost | repeated | in_the_wrong_band | hole_as_outline | hole_in_the_wrong_polygon
+
+test "the audit refuses damaged bands" {
+  survey = survey_of(Grid.of(["000400", "040400", "000400"]), [2.0])
+  var traced = survey.trace()
+  edit low = traced.bands[0].polygons
+  expect low.map(polygon => polygon.holes.size) == [1, 0]
+  match each(BandDamage.all) {
+    :lost => low.truncate(1)
+    :repeated => low.push(low[1])
+    :in_the_wrong_band => {
+      polygon = low.remove(1)
+      traced.bands[1].polygons.push(polygon)
+    }
+    :hole_as_outline => low.push(Polygon { outline: low[0].holes.remove(0), holes: [] })
+    :hole_in_the_wrong_polygon => {
+      hole = low[0].holes.remove(0)
+      low[1].holes.push(hole)
+    }
+  }
+
+  expect audit_bands(survey, traced) fails Mismatch { .. }
+}
+
+test "the audit refuses an outline that touches itself" {
+  survey = survey_of(Grid.of([".00000", "000000", "00.000", "000000", "000000"]), [])
+  var traced = survey.trace()
+  edit polygon = traced.bands[0].polygons[0]
+  hole = polygon.holes.remove(0)
+  pinch = polygon.outline.find(hole[1]) else panic("the hole touches the outline")
+  polygon.outline = polygon.outline[..pinch] + hole[1..] + polygon.outline[pinch..]
+  expect audit_bands(survey, traced) fails Mismatch { message } and message.contains("touches")
 }
