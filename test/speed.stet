@@ -1,0 +1,65 @@
+// Checks rule 7 of NOTES.md. Times are only compared with others that were taken just before, so
+// the machine's speed doesn't matter.
+
+import random
+import ./audit/survey { Mismatch, Survey }
+import ./audit/terrains { Terrain }
+
+// The large grid has 64 times the samples, so anything quadratic would have a growth of about 64.
+// Caches alone give 1 to 3.
+const small_side = 101
+const large_side = 801
+const most_growth = 7.0
+
+// A sample, a level or a point may cost this many times what sorting takes for each number. It
+// was measured at 1 to 4.
+const most_cost = 10.0
+
+// A busy machine can spoil a measurement, but code that's too slow fails them all.
+const tries = 5
+
+fn seconds<E>(work: fn() fails E) -> F64 {
+  start = Clock.monotonic()
+  work()
+  (Clock.monotonic() - start).float_seconds()
+}
+
+fn seconds_to_sort_each() -> F64 {
+  var rng = random.new(1), numbers = List.filled_by(500_000, _ => rng.float())
+  seconds(() => numbers.sort()) / F64(numbers.size)
+}
+
+// Returns the time for each sample, level and point of a band.
+fn seconds_to_trace_each(survey: Survey, repeats: Int) -> F64 {
+  var items = 0
+  total = seconds(
+    () => for _ in 0..repeats {
+      polygons = survey.trace().bands.flat_map(band => band.polygons.map(polygon => {
+        polygon.outline.size + polygon.holes.sum(hole => hole.size)
+      }))
+
+      items += survey.samples.size + survey.levels.size + polygons.sum()
+    }
+  )
+
+  total / F64(items)
+}
+
+fn is_fast_enough(terrain: Terrain) -> Bool {
+  (small, large) = (terrain.survey(small_side), terrain.survey(large_side))
+  for _ in 0..tries {
+    each_large = seconds_to_trace_each(large, 1)
+    growth = each_large / seconds_to_trace_each(small, 16)
+    cost = each_large / seconds_to_sort_each()
+    Console.print("{terrain.name}: growth {growth.to_fixed(2)}, cost {cost.to_fixed(2)}")
+    if growth <= most_growth and cost <= most_cost { return true }
+  }
+
+  false
+}
+
+fn main() {
+  for terrain in Terrain.all {
+    if not is_fast_enough(terrain) { fail Mismatch { message: "{terrain.name} is too slow" } }
+  }
+}
