@@ -104,6 +104,14 @@ fn checked_mesh<E>(
   levels: Levels,
   sample: fn(Int, Int) -> F64? fails E,
 ) -> Mesh fails Problem | E {
+  claim if succeeds { result.is_valid() and identical(result.grid.levels, levels) }
+  claim if succeeds { 0 <= width <= max_side and 0 <= height <= max_side }
+  claim if 0 <= width <= max_side and 0 <= height <= max_side {
+    never fails :size_out_of_range(_, _)
+  }
+
+  claim not fails :too_many_levels and not fails :level_not_finite(_)
+
   if not (0 <= width <= max_side and 0 <= height <= max_side) {
     fail Problem.size_out_of_range(width, height)
   }
