@@ -118,7 +118,12 @@ fn checked_mesh<E>(
 
   Mesh.new(width, height, levels, (x, y) => {
     value = try sample(x, y)
-    if not value.is_finite() { fail Problem.sample_not_finite(x, y) }
+    if not value.is_finite() { fail NotFinite { x, y } }
     value
-  })
+  }) catch NotFinite { x, y } {
+    fail Problem.sample_not_finite(x, y)
+  }
 }
+
+// With a type of its own, this is plainly the only refusal that the sweep can make.
+data NotFinite { x: Int, y: Int }

@@ -1,7 +1,7 @@
 // Sweeps the grid, two rows at a time, to find each point where a contour crosses an edge and link
 // it to the next. Each is computed once, and shared by the cells on both sides.
 
-part mesh_proofs
+part mesh_laws, mesh_proofs
 
 import ./cell { Cell, Side, center_value }
 import ./levels { Levels }
@@ -295,7 +295,8 @@ fn Sweep.add_edge(edit self, from: Corner, to: Corner) -> Edge {
 fn Sweep.add_crossings(edit self, low: Corner, high: Corner) {
   spec side = side_between(high, low)
   spec first = old @mesh.crossings.size
-  proved require low.band < high.band,
+  proved require are_neighbours(high, low),
+    low.band < high.band,
     are_indexed(@mesh.crossings, @mesh.indexes),
     is_unused(side, @mesh.indexes)
 
@@ -310,6 +311,8 @@ fn Sweep.add_crossings(edit self, low: Corner, high: Corner) {
 
     point = Point { x: coordinate(low.x, high.x, position), y: coordinate(low.y, high.y, position) }
     spec site = Site { entry: side, level: low.band + i }
+    prove side.has_point(point, spacing.steps - position) by { cases side.side }
+    prove site.holds(point)
     @mesh.indexes = proof_only(@mesh.indexes.with_entry(site, @mesh.crossings.size))
     @mesh.crossings.push(Crossing { point, level: low.band + i, site: proof_only(site) })
   }

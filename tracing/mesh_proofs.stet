@@ -5,12 +5,14 @@ part of mesh
 // A cell that has been added, with its four edges.
 pub spec data Added { cell: Cell, sides: [Edge; 4] }
 
-// No two crossings have the same site.
+// Each crossing is at its site, and no two have the same one.
 pub spec fn are_indexed(crossings: [Crossing], indexes: SpecMap<Site, Size>) -> Bool {
   opaque
 
   (every i, crossing in crossings {
-    indexes.get(crossing.site) == i and crossing.level == crossing.site.level
+    indexes.get(crossing.site) == i
+      and crossing.level == crossing.site.level
+      and crossing.site.holds(crossing.point)
   }) and every site, i in indexes { i < crossings.size and crossings[i].site == site }
 }
 

@@ -2,6 +2,8 @@
 
 import ./cell { Cell, Side, center_value }
 import ./levels { Levels }
+import ./shapes { Point }
+import ./spacing { steps }
 
 // A sample, or the cell that has it as its least corner.
 pub spec data Place { x: Int, y: Int }
@@ -32,6 +34,30 @@ pub spec fn CellSide.across(self) -> CellSide {
 // missing.
 pub spec data Site { entry: CellSide, level: Size }
 
+// Whether a point is some steps along a side, from the corner where that starts.
+pub spec fn CellSide.has_point(self, point: Point, along: Int) -> Bool {
+  start = @cell.corner(@side)
+  (x, y) = match @side {
+    0 => (along, 0)
+    1 => (0, along)
+    2 => (-along, 0)
+    else => (0, -along)
+  }
+
+  is_at_step(point.x, start.x * steps + x) and is_at_step(point.y, start.y * steps + y)
+}
+
+spec fn is_at_step(coordinate: F64, step: Int) -> Bool {
+  Int.min_value() <= step <= Int.max_value() and identical(coordinate, F64(step) / F64(steps))
+}
+
+// Whether a point is on a site's edge, at a step that's strictly between the two samples.
+pub spec fn Site.holds(self, point: Point) -> Bool {
+  opaque
+
+  any along in 1..steps { @entry.has_point(point, along) }
+}
+
 // The known samples.
 pub spec data Grid { samples: SpecMap<Place, F64>, levels: Levels }
 
@@ -46,6 +72,32 @@ pub spec fn Grid.cell(self, place: Place) -> Cell? {
     corners: [@levels.band_of(a), @levels.band_of(b), @levels.band_of(c), @levels.band_of(d)],
     center: @levels.band_of(center_value([a, b, c, d])),
   }
+}
+
+pub spec fn Grid.has_cell(self, place: Place) -> Bool {
+  @samples.has(place.corner(0))
+    and @samples.has(place.corner(1))
+    and @samples.has(place.corner(2))
+    and @samples.has(place.corner(3))
+}
+
+// Whether a contour should pass through a site: it's on a side of a known cell, the sample on its
+// left is at or above its level, and the one on its right is below.
+pub spec fn Grid.is_crossed(self, site: Site) -> Bool {
+  CellSide { cell, side } = site.entry
+  (@has_cell(cell) or @has_cell(site.entry.across().cell))
+    and @levels.values.get(site.level) is some(level)
+    and @samples.get(cell.corner(side)) is some(left)
+    and @samples.get(cell.corner((side + 1) % 4)) is some(right)
+    and level <= left
+    and not (level <= right)
+}
+
+// Whether a contour goes from one site across a known cell to another.
+pub spec fn Grid.leads(self, from: Site, to: Site) -> Bool {
+  @cell(from.entry.cell) is some(cell)
+    and cell.falls(from.entry.side, from.level)
+    and to == from.after(cell)
 }
 
 // Where a contour that has come into a cell goes out of it.
@@ -69,4 +121,57 @@ pub proof fn neighbours_agree(grid: Grid, place: Place) {
       and grid.cell(Place { x: place.x - 1, y: place.y }) is some(beside) {
     cell.corners[0] == beside.corners[1] and cell.corners[3] == beside.corners[2]
   }
+}
+
+// The bands of a known cell's corners say which of its sites are crossed.
+pub proof fn cells_show_crossings(grid: Grid, site: Site) {
+  spec (ahead, behind) = (site.entry, site.entry.across())
+  claim (grid.cell(ahead.cell) is not none) == grid.has_cell(ahead.cell)
+  claim (grid.cell(behind.cell) is not none) == grid.has_cell(behind.cell)
+  claim if grid.cell(ahead.cell) is some(cell) {
+    cell.falls(ahead.side, site.level) == grid.is_crossed(site)
+  } by {
+    cases ahead.side
+  }
+
+  claim if grid.cell(behind.cell) is some(cell) {
+    cell.rises(behind.side, site.level) == grid.is_crossed(site)
+  } by {
+    cases ahead.side
+  }
+
+  unfold grid.cell(ahead.cell)
+  unfold grid.cell(behind.cell)
+}
+
+pub proof fn contours_never_merge(grid: Grid, a: Site, b: Site, to: Site) {
+  claim if grid.leads(a, to) and grid.leads(b, to) { a == b }
+}
+
+// The site by which a contour came into the cell behind this one.
+pub spec fn Grid.site_before(self, site: Site) -> Site {
+  opaque
+
+  place = site.entry.across().cell
+  for side in 0..4 {
+    from = Site { entry: CellSide { cell: place, side }, level: site.level }
+    if @leads(from, site) { return from }
+  }
+
+  site
+}
+
+pub proof fn contours_come_from_somewhere(grid: Grid, site: Site) {
+  require grid.is_crossed(site), grid.has_cell(site.entry.across().cell)
+
+  claim grid.leads(grid.site_before(site), site) and grid.is_crossed(grid.site_before(site))
+
+  cells_show_crossings(grid, site)
+  behind = site.entry.across()
+  if grid.cell(behind.cell) is some(known) {
+    cell.each_exit_has_one_entry(known, behind.side, site.level)
+  }
+
+  unfold grid.site_before(site)
+  cells_show_crossings(grid, grid.site_before(site))
 }
