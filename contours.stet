@@ -7,7 +7,9 @@ import ./tracing/bands
 import ./tracing/levels { Levels }
 import ./tracing/mesh { Mesh }
 import ./tracing/paths { Paths }
+import ./tracing/results { are_contours }
 import ./tracing/shapes
+import ./tracing/sites { Grid }
 import ./tracing/spacing
 
 pub type Point = shapes.Point
@@ -59,11 +61,25 @@ pub fn trace<E>(
       and not fails :size_out_of_range(_, _)
   }
 
+  // The lines are the contours of some grid. If `sample` has no effects, it's the one that it
+  // gives.
+  claim if succeeds {
+    any grid: Grid { grid.has_levels(levels) and are_contours(result.lines, grid) }
+  }
+
+  claim if succeeds {
+    any grid: Grid {
+      grid.has_levels(levels)
+        and grid.has_samples(width, height, sample)
+        and are_contours(result.lines, grid)
+    }
+  }
+
   sorted = checked_levels(levels)
   mesh = checked_mesh(width, height, sorted, sample)
   paths = Paths.new(mesh, sorted)
   filled = bands.fill(mesh, paths, sorted)
-  Contours { lines: paths.into_lines_by_level(), bands: filled }
+  Contours { lines: lines_by_level(paths, proof_only(mesh)), bands: filled }
 }
 
 // Returns the same lines as `trace`, and saves the time and memory that the bands take.
@@ -80,8 +96,33 @@ pub fn lines<E>(
       and not fails :size_out_of_range(_, _)
   }
 
+  // The lines are the contours of some grid. If `sample` has no effects, it's the one that it
+  // gives.
+  claim if succeeds {
+    any grid: Grid { grid.has_levels(levels) and are_contours(result, grid) }
+  }
+
+  claim if succeeds {
+    any grid: Grid {
+      grid.has_levels(levels)
+        and grid.has_samples(width, height, sample)
+        and are_contours(result, grid)
+    }
+  }
+
   sorted = checked_levels(levels)
-  Paths.new(checked_mesh(width, height, sorted, sample), sorted).into_lines_by_level()
+  mesh = checked_mesh(width, height, sorted, sample)
+  lines_by_level(Paths.new(mesh, sorted), proof_only(mesh))
+}
+
+fn lines_by_level(take paths: Paths, mesh: ProofOnly<Mesh>) -> List<Line> {
+  proved require mesh.is_valid(), paths.is_valid(mesh)
+
+  claim are_contours(result, mesh.grid)
+
+  found = paths.into_lines_by_level()
+  proof results.paths_are_contours(old paths, mesh, found)
+  found
 }
 
 // The limits are written out as README.md gives them, so that a slip in a constant is caught too.
@@ -105,6 +146,7 @@ fn checked_mesh<E>(
   sample: fn(Int, Int) -> F64? fails E,
 ) -> Mesh fails Problem | E {
   claim if succeeds { result.is_valid() and identical(result.grid.levels, levels) }
+  claim if succeeds { result.grid.has_samples(width, height, sample) }
   claim if succeeds { 0 <= width <= max_side and 0 <= height <= max_side }
   claim if 0 <= width <= max_side and 0 <= height <= max_side {
     never fails :size_out_of_range(_, _)

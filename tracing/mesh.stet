@@ -65,6 +65,7 @@ pub fn Mesh.new<E>(
   sample: fn(Int, Int) -> F64? fails E,
 ) -> Mesh fails E {
   claim if succeeds { result.is_valid() and identical(result.grid.levels, levels) }
+  claim if succeeds { result.grid.has_samples(width, height, sample) }
 
   mesh = Mesh { grid: proof_only(Grid { samples: SpecMap<Place, F64>(), levels }) }
   var sweep = Sweep { levels, mesh, tops: List<Edge?>.filled(width, none) }
@@ -74,20 +75,33 @@ pub fn Mesh.new<E>(
     invariant identical(sweep.levels, levels) and identical(sweep.mesh.grid.levels, levels)
     invariant sweep.has_reached(Place { x: 0, y: y - 1 }, none)
     invariant is_row(upper, y - 1, sweep.mesh.grid)
-    invariant every place, _ in sweep.mesh.grid.samples { 0 <= place.x < width and place.y < y }
+    invariant every place, _ in sweep.mesh.grid.samples {
+      0 <= place.x < width and 0 <= place.y < y
+    }
+
+    invariant every i in 0..width {
+      every j in 0..y {
+        sample(i, j) succeeds
+          and identical(sweep.mesh.grid.samples.get(Place { x: i, y: j }), sample(i, j))
+      }
+    }
 
     swap(edit lower, edit upper)
     spec var samples = sweep.mesh.grid.samples
     for x in 0..width {
       invariant upper.size == width and is_row(upper[..x], y, Grid { samples, levels })
       invariant every place, _ in samples {
-        0 <= place.x < width and place.is_before(Place { x, y })
+        0 <= place.x < width and 0 <= place.y and place.is_before(Place { x, y })
       }
 
       invariant every place: Place {
         if place.y < y {
           identical(samples.get(place), sweep.mesh.grid.samples.get(place))
         }
+      }
+
+      invariant every i in 0..x {
+        sample(i, y) succeeds and identical(samples.get(Place { x: i, y }), sample(i, y))
       }
 
       known = sample(x, y)

@@ -61,6 +61,27 @@ pub spec fn Site.holds(self, point: Point) -> Bool {
 // The known samples.
 pub spec data Grid { samples: SpecMap<Place, F64>, levels: Levels }
 
+pub spec fn Grid.has_levels(self, given: [F64]) -> Bool {
+  given.all(level => @levels.values.has(level)) and @levels.values.all(level => given.has(level))
+}
+
+// Whether the grid has just what a sample function gives.
+pub spec fn Grid.has_samples<E>(
+  self,
+  width: Int,
+  height: Int,
+  sample: fn(Int, Int) -> F64? fails E,
+) -> Bool {
+  (every place, _ in @samples { 0 <= place.x < width and 0 <= place.y < height })
+    and every x: Size {
+      every y: Size {
+        if x < width and y < height {
+          sample(x, y) succeeds and identical(@samples.get(Place { x, y }), sample(x, y))
+        }
+      }
+    }
+}
+
 // A cell is known if all its corners are.
 pub spec fn Grid.cell(self, place: Place) -> Cell? {
   opaque
