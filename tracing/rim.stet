@@ -1,8 +1,10 @@
 // How the edges of the rim follow one another. Only claims use this.
 
 import ./cell { Side }
-import ./mesh { Mesh, are_covered, edge_at, is_rim_indexed }
-import ./sites { CellSide, Grid, Place }
+import ./mesh {
+  Mesh, are_covered, crossings_match_the_data, edge_at, is_between_cells, is_rim_indexed, links_out,
+}
+import ./sites { CellSide, Grid, Place, Site }
 
 // Each is the number of quarter turns counterclockwise.
 pub const left_turn = 1
@@ -54,7 +56,7 @@ pub proof fn rim_matches_the_data(mesh: Mesh, side: CellSide) {
   prove mesh.cells.get(side.cell)?.cell == mesh.grid.cell(side.cell)
   prove mesh.cells.get(side.across().cell)?.cell == mesh.grid.cell(side.across().cell)
 
-  sites.cells_show_crossings(mesh.grid, sites.Site { entry: side, level: 0 })
+  sites.cells_show_crossings(mesh.grid, Site { entry: side, level: 0 })
 }
 
 // A rim edge has the bands of the samples at its ends, and the crossings between them.
@@ -144,4 +146,44 @@ pub proof fn pinches_come_in_pairs(mesh: Mesh, index: Size) {
   ways_on(mesh, index)
   side = mesh.rim[index].cell_side()
   rim_matches_the_data(mesh, side_from(end_corner(side), side.side).across())
+}
+
+// A crossing with no known cell on one side is one of a rim edge's.
+pub proof fn loose_ends_are_on_the_rim(mesh: Mesh, at: Size) {
+  require mesh.is_valid(), at < mesh.crossings.size
+
+  spec (entry, level) = (mesh.crossings[at].site.entry, mesh.crossings[at].site.level)
+  claim level == mesh.crossings[at].level
+  claim if not mesh.grid.has_cell(entry.across().cell) {
+    mesh.rim_indexes.get(entry) is some(i)
+      and i < mesh.rim.size
+      and mesh.rim[i].edge.to <= level < mesh.rim[i].edge.from
+      and mesh.rim[i].edge.index_of(level) == at
+  }
+
+  claim if not mesh.grid.has_cell(entry.cell) {
+    mesh.rim_indexes.get(entry.across()) is some(i)
+      and i < mesh.rim.size
+      and mesh.rim[i].edge.from <= level < mesh.rim[i].edge.to
+      and mesh.rim[i].edge.index_of(level) == at
+  }
+
+  site = mesh.crossings[at].site
+  links_out(mesh, at)
+  crossings_match_the_data(mesh, site)
+  rim_matches_the_data(mesh, entry)
+  rim_matches_the_data(mesh, entry.across())
+  prove entry.across().across() == entry
+  prove is_rim_indexed(mesh.rim, mesh.rim_indexes, mesh.cells)
+    and are_covered(mesh.cells, mesh.indexes)
+  prove is_between_cells(site, mesh.cells)
+  if mesh.rim_indexes.get(entry) is some(i) {
+    rim_edge_is_right(mesh, i)
+    prove mesh.rim[i].edge.has(entry, site)
+  }
+
+  if mesh.rim_indexes.get(entry.across()) is some(i) {
+    rim_edge_is_right(mesh, i)
+    prove mesh.rim[i].edge.has(entry.across(), site)
+  }
 }

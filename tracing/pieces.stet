@@ -1,0 +1,252 @@
+// Which piece of a ring should follow which, as rings.stet numbers them. Only claims use this.
+
+import ./mesh { Edge, Mesh, crossings_match_the_data, links_in, links_out }
+import ./paths { Paths, is_line_of }
+import ./rim { next_edge }
+import ./sites { Site }
+
+pub spec data Pieces { mesh: Mesh, paths: Paths }
+
+pub spec fn Pieces.is_valid(self) -> Bool { @mesh.is_valid() and @paths.is_valid(@mesh) }
+
+pub spec fn Pieces.count(self) -> Int { @mesh.rim.size + 2 * @paths.lines.size }
+
+// The part of a rim edge that comes after some number of its crossings.
+pub spec data Stretch { rim: Int, passed: Int }
+
+pub spec fn Pieces.crossings_on(self, rim: Int) -> Int {
+  if @mesh.rim.get(rim) is some(found) { (found.edge.to - found.edge.from).abs() } else { -1 }
+}
+
+pub spec fn Pieces.has(self, stretch: Stretch) -> Bool {
+  0 <= stretch.passed <= @crossings_on(stretch.rim)
+}
+
+// The side of the line that's met i-th along an edge, and that's further along it.
+pub spec fn Pieces.side_beyond(self, edge: Edge, i: Int) -> Int {
+  level = if edge.from < edge.to { edge.from + i } else { edge.from - 1 - i }
+  line = if @paths.line_indexes.get(edge.index_of(level)) is some(some(index)) { index } else { 0 }
+  @mesh.rim.size + 2 * line + Int(edge.from < edge.to)
+}
+
+pub spec fn Pieces.other_side(self, piece: Int) -> Int {
+  if (piece - @mesh.rim.size) % 2 == 0 { piece + 1 } else { piece - 1 }
+}
+
+// The piece that ends where a stretch starts.
+pub spec fn Pieces.into(self, stretch: Stretch) -> Int {
+  if stretch.passed > 0 and @mesh.rim.get(stretch.rim) is some(found) {
+    @side_beyond(found.edge, stretch.passed - 1)
+  } else {
+    stretch.rim
+  }
+}
+
+// The piece that starts where a stretch ends, with a left turn at any pinch.
+pub spec fn Pieces.out_of(self, stretch: Stretch) -> Int {
+  if stretch.passed == @crossings_on(stretch.rim) { return next_edge(@mesh, stretch.rim) else -1 }
+  @other_side(@into(Stretch { rim: stretch.rim, passed: stretch.passed + 1 }))
+}
+
+// The stretch that starts where a piece ends. There's none after a closed line.
+pub spec fn Pieces.stretch_after(self, piece: Int) -> Stretch? {
+  opaque
+
+  if piece < @mesh.rim.size { return Stretch { rim: piece, passed: 0 } }
+  route = try @paths.routes.get((piece - @mesh.rim.size) / 2)
+  first = try @mesh.crossings.get(try route.first())
+  last = try @mesh.crossings.get(try route.last())
+  if last.next is not none { return none }
+
+  is_above = (piece - @mesh.rim.size) % 2 == 1
+  index =
+    try @mesh.rim_indexes.get(if is_above { last.site.entry.across() } else { first.site.entry })
+  edge = (try @mesh.rim.get(index)).edge
+  Stretch {
+    rim: index,
+    passed: if is_above { last.level + 1 - edge.from } else { edge.from - first.level },
+  }
+}
+
+pub spec fn Pieces.next(self, piece: Int) -> Int {
+  if @stretch_after(piece) is some(stretch) { @out_of(stretch) } else { piece }
+}
+
+// The band that a piece bounds.
+pub spec fn Pieces.band(self, piece: Int) -> Int {
+  opaque
+
+  if @mesh.rim.get(piece) is some(found) { return found.edge.from }
+  @level_of((piece - @mesh.rim.size) / 2) + (piece - @mesh.rim.size) % 2
+}
+
+pub spec fn Pieces.level_of(self, line: Int) -> Int {
+  if @paths.routes.get(line) is some(route)
+      and route.first() is some(at)
+      and @mesh.crossings.get(at) is some(crossing) {
+    crossing.level
+  } else {
+    0
+  }
+}
+
+// Each stretch has its own piece that leads into it, in its own band.
+pub proof fn stretch_has_a_piece(pieces: Pieces, stretch: Stretch) {
+  require pieces.is_valid(), pieces.has(stretch)
+
+  spec piece = pieces.into(stretch)
+  spec edge = pieces.mesh.rim[stretch.rim].edge
+  spec step = if edge.from < edge.to { 1 } else { -1 }
+  claim 0 <= piece < pieces.count() and (piece < pieces.mesh.rim.size) == (stretch.passed == 0)
+  claim pieces.stretch_after(piece) == stretch
+  claim pieces.band(piece)
+    == if edge.from < edge.to { edge.from + stretch.passed } else { edge.from - stretch.passed }
+  claim if stretch.passed > 0 {
+    pieces.stretch_after(pieces.other_side(piece)) is not none
+      and pieces.band(pieces.other_side(piece)) == pieces.band(piece) - step
+  }
+
+  Pieces { mesh, paths } = pieces
+  unfold pieces.stretch_after(piece)
+  unfold pieces.band(piece)
+  if stretch.passed > 0 {
+    side = mesh.rim[stretch.rim].cell_side()
+    rim.rim_edge_is_right(mesh, stretch.rim)
+    rim.rim_matches_the_data(mesh, side)
+    level = if edge.from < edge.to {
+      edge.from + stretch.passed - 1
+    } else {
+      edge.from - stretch.passed
+    }
+
+    site = Site { entry: if edge.from < edge.to { side.across() } else { side }, level }
+    at = edge.index_of(level)
+    prove edge.has(side, site) and mesh.indexes.get(site) == at
+    crossings_match_the_data(mesh, site)
+    links_out(mesh, at)
+    links_in(mesh, at)
+    crossing_has_a_line(pieces, at)
+    if paths.line_indexes[at] is some(line) {
+      route = paths.routes[line]
+      line_has_ends(pieces, line)
+      prove side.across().across() == side
+      prove at == if edge.from < edge.to { route[route.size - 1] } else { route[0] }
+      prove mesh.crossings[route[route.size - 1]].next is none
+      prove (piece - mesh.rim.size) / 2 == line
+        and (pieces.other_side(piece) - mesh.rim.size) / 2 == line
+      unfold pieces.stretch_after(pieces.other_side(piece))
+      unfold pieces.band(pieces.other_side(piece))
+    }
+  }
+}
+
+// A crossing with no link out ends its line, and one with no link in starts an open one.
+proof fn crossing_has_a_line(pieces: Pieces, at: Size) {
+  require pieces.is_valid(), at < pieces.mesh.crossings.size
+
+  spec (mesh, paths) = (pieces.mesh, pieces.paths)
+  claim paths.line_indexes.size == mesh.crossings.size and paths.routes.size == paths.lines.size
+  claim paths.line_indexes[at] is some(line)
+    and line < paths.lines.size
+    and pieces.level_of(line) == mesh.crossings[at].level
+    and (mesh.crossings[at].next is not none or paths.routes[line].last() == at)
+    and (mesh.has_previous(at) or paths.routes[line].first() == at)
+
+  unfold paths.is_valid(mesh)
+  if paths.line_indexes[at] is some(line) and paths.routes[line].find(at) is some(k) {
+    unfold is_line_of(paths.lines[line], paths.routes[line], mesh)
+    prove k == 0 or mesh.crossings[paths.routes[line][k - 1]].next == at
+    prove k == paths.routes[line].size - 1 or mesh.crossings[at].next == paths.routes[line][k + 1]
+  }
+}
+
+// An open line starts on a rim edge that falls through its level, and ends on one that rises.
+proof fn line_has_ends(pieces: Pieces, line: Size) {
+  require pieces.is_valid(), line < pieces.paths.lines.size
+
+  spec (mesh, paths) = (pieces.mesh, pieces.paths)
+  spec route = paths.routes[line]
+  spec (first, last) = (route[0], route[route.size - 1])
+  claim line < paths.routes.size and route.size > 0
+  claim first < mesh.crossings.size and last < mesh.crossings.size
+  claim paths.line_indexes.get(first) == some(some(line))
+    and paths.line_indexes.get(last) == some(some(line))
+  claim mesh.has_previous(first) == (mesh.crossings[last].next is not none)
+  claim if mesh.crossings[last].next is none {
+    mesh.rim_indexes.get(mesh.crossings[first].site.entry) is some(i)
+      and i < mesh.rim.size
+      and mesh.rim[i].edge.to <= mesh.crossings[first].level < mesh.rim[i].edge.from
+      and mesh.rim[i].edge.index_of(mesh.crossings[first].level) == first
+  }
+
+  claim if mesh.crossings[last].next is none {
+    mesh.rim_indexes.get(mesh.crossings[last].site.entry.across()) is some(i)
+      and i < mesh.rim.size
+      and mesh.rim[i].edge.from <= mesh.crossings[last].level < mesh.rim[i].edge.to
+      and mesh.rim[i].edge.index_of(mesh.crossings[last].level) == last
+  }
+
+  unfold paths.is_valid(mesh)
+  unfold is_line_of(paths.lines[line], route, mesh)
+  links_in(mesh, first)
+  links_out(mesh, last)
+  rim.loose_ends_are_on_the_rim(mesh, first)
+  rim.loose_ends_are_on_the_rim(mesh, last)
+}
+
+pub proof fn piece_has_a_stretch(pieces: Pieces, piece: Int) {
+  require pieces.is_valid(), 0 <= piece < pieces.count()
+
+  claim if pieces.stretch_after(piece) is some(stretch) {
+    pieces.has(stretch) and pieces.into(stretch) == piece
+  }
+
+  unfold pieces.stretch_after(piece)
+  if piece >= pieces.mesh.rim.size { line_has_ends(pieces, (piece - pieces.mesh.rim.size) / 2) }
+}
+
+// A piece leads to one in the same band, and only a side of a closed line is reached from no
+// stretch.
+pub proof fn next_keeps_the_band(pieces: Pieces, piece: Int) {
+  require pieces.is_valid(), 0 <= piece < pieces.count()
+
+  spec next = pieces.next(piece)
+  claim 0 <= next < pieces.count() and pieces.band(next) == pieces.band(piece)
+  claim (pieces.stretch_after(next) is none) == (pieces.stretch_after(piece) is none)
+
+  piece_has_a_stretch(pieces, piece)
+  if pieces.stretch_after(piece) is some(stretch) {
+    stretch_has_a_piece(pieces, stretch)
+    if stretch.passed < pieces.crossings_on(stretch.rim) {
+      stretch_has_a_piece(pieces, Stretch { rim: stretch.rim, passed: stretch.passed + 1 })
+    } else {
+      rim.rim_is_loops(pieces.mesh, stretch.rim, stretch.rim)
+      rim.ways_on_keep_the_band(pieces.mesh, stretch.rim, rim.left_turn)
+      rim.ways_on_keep_the_band(pieces.mesh, stretch.rim, rim.no_turn)
+      rim.ways_on_keep_the_band(pieces.mesh, stretch.rim, rim.right_turn)
+      stretch_has_a_piece(pieces, Stretch { rim: next, passed: 0 })
+    }
+  }
+}
+
+pub proof fn pieces_never_merge(pieces: Pieces, a: Int, b: Int) {
+  require pieces.is_valid(), 0 <= a < pieces.count(), 0 <= b < pieces.count()
+
+  claim if pieces.next(a) == pieces.next(b) { a == b }
+
+  next_keeps_the_band(pieces, a)
+  next_keeps_the_band(pieces, b)
+  piece_has_a_stretch(pieces, a)
+  piece_has_a_stretch(pieces, b)
+  if pieces.stretch_after(a) is some(one) and pieces.stretch_after(b) is some(other) {
+    rim.rim_is_loops(pieces.mesh, one.rim, other.rim)
+    rim.rim_is_loops(pieces.mesh, other.rim, one.rim)
+    if one.passed < pieces.crossings_on(one.rim) {
+      stretch_has_a_piece(pieces, Stretch { rim: one.rim, passed: one.passed + 1 })
+    }
+
+    if other.passed < pieces.crossings_on(other.rim) {
+      stretch_has_a_piece(pieces, Stretch { rim: other.rim, passed: other.passed + 1 })
+    }
+  }
+}
