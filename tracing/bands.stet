@@ -7,6 +7,8 @@ import ./rings { Piece, Rings }
 import ./shapes { Band, Polygon }
 
 pub fn fill(mesh: Mesh, paths: Paths, levels: Levels) -> List<Band> {
+  proved require mesh.is_valid(), paths.is_valid(mesh)
+
   rings = Rings.new(mesh, paths)
   outlines = find_outlines(mesh, rings)
 
