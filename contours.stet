@@ -7,7 +7,7 @@ import ./tracing/bands
 import ./tracing/levels { Levels }
 import ./tracing/mesh { Mesh }
 import ./tracing/paths { Paths }
-import ./tracing/results { are_contours }
+import ./tracing/results { are_bands, are_contours }
 import ./tracing/shapes
 import ./tracing/sites { Grid }
 import ./tracing/spacing
@@ -61,10 +61,14 @@ pub fn trace<E>(
       and not fails :size_out_of_range(_, _)
   }
 
-  // The lines are the contours of some grid. If `sample` has no effects, it's the one that it
-  // gives.
+  // These are the contours and bands of some grid. If `sample` has no effects, it's the grid that
+  // it gives.
   claim if succeeds {
-    any grid: Grid { grid.has_levels(levels) and are_contours(result.lines, grid) }
+    any grid: Grid {
+      grid.has_levels(levels)
+        and are_contours(result.lines, grid)
+        and are_bands(result.bands, result.lines, grid)
+    }
   }
 
   claim if succeeds {
@@ -72,6 +76,7 @@ pub fn trace<E>(
       grid.has_levels(levels)
         and grid.has_samples(width, height, sample)
         and are_contours(result.lines, grid)
+        and are_bands(result.bands, result.lines, grid)
     }
   }
 
@@ -96,7 +101,7 @@ pub fn lines<E>(
       and not fails :size_out_of_range(_, _)
   }
 
-  // The lines are the contours of some grid. If `sample` has no effects, it's the one that it
+  // The lines are the contours of some grid. If `sample` has no effects, it's the grid that it
   // gives.
   claim if succeeds {
     any grid: Grid { grid.has_levels(levels) and are_contours(result, grid) }
@@ -118,7 +123,7 @@ pub fn lines<E>(
 fn lines_by_level(take paths: Paths, mesh: ProofOnly<Mesh>) -> List<Line> {
   proved require mesh.is_valid(), paths.is_valid(mesh)
 
-  claim are_contours(result, mesh.grid)
+  claim are_contours(result, mesh.grid) and is_permutation(result, (old paths).lines)
 
   found = paths.into_lines_by_level()
   proof results.paths_are_contours(old paths, mesh, found)

@@ -1,16 +1,32 @@
 // Groups rings into polygons, and polygons into bands.
 
+part bands_proofs
+
 import ./levels { Levels }
 import ./mesh { Mesh }
 import ./paths { Paths }
+import ./pieces { Pieces }
 import ./rings { Piece, Rings }
-import ./shapes { Band, Polygon }
+import ./shapes { Band, Point, Polygon }
 
 pub fn fill(mesh: Mesh, paths: Paths, levels: Levels) -> List<Band> {
-  proved require mesh.is_valid(), paths.is_valid(mesh)
+  proved require mesh.is_valid(), paths.is_valid(mesh), identical(mesh.grid.levels, levels)
+
+  claim any rings: Rings {
+    rings.is_valid()
+      and identical(rings.pieces(), Pieces { mesh, paths })
+      and have_each_ring_once(result, rings)
+  }
 
   rings = Rings.new(mesh, paths)
-  outlines = find_outlines(mesh, rings)
+  group(rings, find_outlines(mesh, rings), levels)
+}
+
+fn group(rings: Rings, outlines: [Size], levels: Levels) -> List<Band> {
+  proved require rings.is_valid(), rings.pieces().is_valid(), outlines.size == rings.starts.size
+  proved require identical(rings.pieces().mesh.grid.levels, levels)
+
+  claim have_each_ring_once(result, rings)
 
   var bands = List.filled_by(levels.values.size + 1, band => {
     Band { lower: levels.values.get(band - 1), upper: levels.values.get(band), polygons: [] }
@@ -18,15 +34,43 @@ pub fn fill(mesh: Mesh, paths: Paths, levels: Levels) -> List<Band> {
 
   // For each outline, the index of its polygon in its band.
   var polygon_indexes = List<Size?>.filled(outlines.size, none)
+  spec var layout = Layout { spots: SpecMap<Size, Spot>(), rings: SpecMap<Spot, Size>() }
   for ring, outline in outlines {
-    edit polygons = bands[rings.band(ring, levels)].polygons
-    index = polygon_indexes[outline] else polygons.size
-    if index == polygons.size {
-      polygons.push(Polygon { outline: rings.points(outline), holes: [] })
+    invariant are_between_levels(bands, levels) and layout.is_of(bands, rings)
+    invariant polygon_indexes.size == outlines.size
+    invariant every other, index in polygon_indexes {
+      match index {
+        none =>
+          layout.spots.has(other) == (other < ring) and (other >= ring or outlines[other] != other)
+        some(polygon) => outlines[other] == other
+          and layout.spots.get(other) is some(spot)
+          and spot.polygon == polygon
+          and spot.ring == 0
+      }
     }
 
+    band = rings.band(ring, levels)
+    if ring != outline and (outlines[outline] != outline or rings.band(outline, levels) != band) {
+      panic("a hole is in an outline of its own band")
+    }
+
+    index = polygon_indexes[outline] else bands[band].polygons.size
+    if index == bands[band].polygons.size {
+      bands[band].polygons.push(Polygon { outline: rings.points(outline), holes: [] })
+      spec layout = layout.with_ring(outline, Spot { band, polygon: index, ring: 0 })
+    }
+
+    prove layout.is_of(bands, rings)
     polygon_indexes[outline] = index
-    if ring != outline { polygons[index].holes.push(rings.points(ring)) }
+    if ring != outline {
+      spec layout = layout.with_ring(ring, Spot {
+        band,
+        polygon: index,
+        ring: bands[band].polygons[index].holes.size + 1,
+      })
+
+      bands[band].polygons[index].holes.push(rings.points(ring))
+    }
   }
 
   bands
@@ -38,6 +82,8 @@ pub fn fill(mesh: Mesh, paths: Paths, levels: Levels) -> List<Band> {
 // a band is an outline, and one by which it leaves is a hole in the polygon that it was just in.
 // Every hole surrounds a sample or a missing cell, so a ring that the scan misses is an outline.
 fn find_outlines(mesh: Mesh, rings: Rings) -> List<Size> {
+  claim result.size == rings.starts.size
+
   var scan = Scan { rings, outlines: List<Size?>.filled(rings.starts.size, none) }
   for event in mesh.scan {
     match event {

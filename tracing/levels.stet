@@ -4,6 +4,7 @@
 // compared with levels here. Everything else works from band numbers, and so follows the same rule.
 
 pub type Levels { pub readonly values: List<F64> }
+  claim every level in @values { level.is_finite() }
   claim every i in 0..@values.size {
     every j in 0..i { @values[j] < @values[i] }
   }

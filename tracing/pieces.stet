@@ -3,6 +3,7 @@
 import ./mesh { Edge, Mesh, crossings_match_the_data, links_in, links_out }
 import ./paths { Paths, is_line_of }
 import ./rim { next_edge }
+import ./shapes { Point }
 import ./sites { Site }
 
 pub spec data Pieces { mesh: Mesh, paths: Paths }
@@ -88,6 +89,30 @@ pub spec fn Pieces.level_of(self, line: Int) -> Int {
   } else {
     0
   }
+}
+
+// A piece is the start of a rim edge, a line for the band above it, or its reverse for the one
+// below.
+pub spec fn Pieces.points_of(self, piece: Int) -> [Point] {
+  if @mesh.rim.get(piece) is some(found) { return [Point { x: F64(found.x), y: F64(found.y) }] }
+  line = @paths.lines.get((piece - @mesh.rim.size) / 2) else return []
+  if (piece - @mesh.rim.size) % 2 == 1 { line.points } else { line.points.reversed() }
+}
+
+pub spec fn Pieces.points_along(self, chain: [Size]) -> [Point] {
+  chain.flat_map(piece => @points_of(piece))
+}
+
+pub proof fn line_is_at_its_level(pieces: Pieces, line: Size) {
+  require pieces.is_valid(), line < pieces.paths.lines.size
+
+  claim identical(
+    pieces.mesh.grid.levels.values.get(pieces.level_of(line)),
+    some(pieces.paths.lines[line].level),
+  )
+
+  unfold pieces.paths.is_valid(pieces.mesh)
+  unfold is_line_of(pieces.paths.lines[line], pieces.paths.routes[line], pieces.mesh)
 }
 
 // Each stretch has its own piece that leads into it, in its own band.

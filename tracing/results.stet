@@ -1,8 +1,10 @@
 // What a result has to be, in terms of the samples alone. The claims on `trace` and `lines` use it.
 
+import ./bands { have_each_ring_once }
 import ./mesh { Mesh, crossings_match_the_data, links_in, links_out }
 import ./paths { Paths, is_line_of }
-import ./shapes { Line }
+import ./rings { Rings }
+import ./shapes { Band, Line }
 import ./sites { Grid, Site }
 
 // Some lines, and for each the sites that it passes through.
@@ -13,6 +15,23 @@ pub spec fn are_contours(lines: [Line], grid: Grid) -> Bool {
   opaque
 
   any tracing: Tracing { is_permutation(lines, tracing.lines) and tracing.is_of(grid) }
+}
+
+// Whether the bands' rings are made of just these lines and the rim. Each line is there once for
+// the band above it and once in reverse for the band below, and so is each rim edge's start for its
+// band.
+// - It doesn't say that pieces are joined in the right order, or which polygon a hole is in.
+pub spec fn are_bands(bands: [Band], lines: [Line], grid: Grid) -> Bool {
+  opaque
+
+  any rings: Rings {
+    pieces = rings.pieces()
+    pieces.is_valid()
+      and identical(pieces.mesh.grid, grid)
+      and is_permutation(lines, pieces.paths.lines)
+      and rings.is_valid()
+      and have_each_ring_once(bands, rings)
+  }
 }
 
 spec fn Tracing.is_of(self, grid: Grid) -> Bool {

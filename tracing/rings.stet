@@ -259,6 +259,16 @@ fn Rings.part(self, piece: Piece) -> Part {
 }
 
 pub fn Rings.band(self, ring: Size, levels: Levels) -> Size {
+  proved require @is_valid(), @pieces().is_valid(), identical(@mesh.grid.levels, levels)
+
+  claim @is_in_band(ring, result)
+
+  proof if ring < @starts.size { ring_keeps_its_band(self, ring) }
+  proof if ring < @starts.size and @starts[ring] >= @mesh.rim.size {
+    pieces.line_is_at_its_level(@pieces(), (@starts[ring] - @mesh.rim.size) / 2)
+  }
+
+  proof if ring < @starts.size { unfold @pieces().band(@starts[ring]) }
   match @part(@starts[ring]) {
     :rim(index) => @mesh.rim[index].edge.from
     :below(line) => levels.band_of(@paths.lines[line].level) - 1
@@ -268,8 +278,19 @@ pub fn Rings.band(self, ring: Size, levels: Levels) -> Size {
 
 // The first point is repeated at the end.
 pub fn Rings.points(self, ring: Size) -> List<Point> {
+  proved require @is_valid()
+
+  claim @has_points(ring, result)
+
   var points = List<Point>(), piece = @starts[ring]
+  prove ring < @cycles.size and is_cycle(@cycles[ring], @starts[ring], @next)
+  spec cycle = @cycles[ring]
+  spec var done = 0
   loop {
+    invariant 0 <= done < cycle.size and piece == cycle[done]
+    invariant identical(points, @pieces().points_along(cycle[..done]))
+
+    spec earlier = points
     match @part(piece) {
       :rim(index) => points.push(Point { x: F64(@mesh.rim[index].x), y: F64(@mesh.rim[index].y) })
       :above(line) => points.extend(@paths.lines[line].points)
@@ -280,10 +301,14 @@ pub fn Rings.points(self, ring: Size) -> List<Point> {
       }
     }
 
+    prove identical(points, earlier + @pieces().points_of(piece))
+    spec done += 1
+    prove identical(points, @pieces().points_along(cycle[..done]))
     piece = @next[piece]
     if piece == @starts[ring] { break }
   }
 
+  prove done == cycle.size and cycle[..done] == cycle
   if points.last() != points.first() { points.push(points[0]) }
   points
 }

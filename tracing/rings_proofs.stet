@@ -211,3 +211,36 @@ spec fn rim_index_at(mesh: Mesh, key: (Int, Int, Int)) -> Size? {
   (x, y, side) = key
   if 0 <= side < 4 { mesh.rim_indexes.get(side_from(Place { x, y }, side)) } else { none }
 }
+
+pub spec fn Rings.is_in_band(self, ring: Int, band: Int) -> Bool {
+  @cycles.get(ring) is some(cycle) and cycle.size > 0 and @pieces().band(cycle[0]) == band
+}
+
+// Whether these are the points of a ring's pieces, with the first repeated if it has to be.
+pub spec fn Rings.has_points(self, ring: Int, points: [Point]) -> Bool {
+  opaque
+
+  joined = @pieces().points_along(@cycles.get(ring) else [])
+  if joined.last() == joined.first() {
+    identical(points, joined)
+  } else {
+    identical(points, joined + [joined[0]])
+  }
+}
+
+pub proof fn ring_keeps_its_band(rings: Rings, ring: Size) {
+  require rings.is_valid(), ring < rings.starts.size
+
+  claim rings.cycles.get(ring) is some(cycle)
+    and cycle.first() == rings.starts[ring]
+    and rings.starts[ring] < rings.pieces().count()
+  claim every piece in rings.cycles[ring] {
+    rings.pieces().band(piece) == rings.pieces().band(rings.starts[ring])
+  }
+
+  unfold rings.is_valid()
+  cycle = rings.cycles[ring]
+  prove every k in 0..cycle.size {
+    rings.pieces().band(cycle[k]) == rings.pieces().band(cycle[0])
+  }
+}
