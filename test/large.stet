@@ -3,7 +3,7 @@
 import contours { Contours, Point }
 import ./audit/bands { audit_bands }
 import ./audit/lines { audit_lines }
-import ./audit/survey { Mismatch }
+import ./audit/survey { Mismatch, Survey }
 import ./audit/terrains { Terrain }
 
 const side = 1001
@@ -36,10 +36,28 @@ fn most_holes(traced: Contours) -> Int? {
   traced.bands.flat_map(band => band.polygons.map(polygon => polygon.holes.size)).max()
 }
 
+// `lines` has to agree with `trace`, and each has to ask for every sample once, in order.
+fn trace_both_ways(survey: Survey) -> Contours {
+  var asked = 0
+  (width, height, levels) = (survey.width, survey.height, survey.levels)
+  traced = contours.trace(width, height, levels, (x, y) => next_sample(survey, edit asked, x, y))
+  ensure(replace(edit asked, 0) == width * height, "trace left out a sample")
+  lines = contours.lines(width, height, levels, (x, y) => next_sample(survey, edit asked, x, y))
+  ensure(asked == width * height, "lines left out a sample")
+  ensure(lines == traced.lines, "the two calls have different lines")
+  traced
+}
+
+fn next_sample(survey: Survey, edit asked: Int, x: Int, y: Int) -> F64? {
+  ensure((x, y) == (asked % survey.width, asked / survey.width), "a sample is out of turn")
+  asked += 1
+  survey.at(x, y)
+}
+
 fn check(terrain: Terrain) {
   Console.print(terrain.name)
   survey = terrain.survey(side)
-  traced = survey.trace()
+  traced = trace_both_ways(survey)
   audit_lines(survey, traced.lines)
   audit_bands(survey, traced)
 
