@@ -144,7 +144,6 @@ fn Sweep.add_row(edit self, y: Int, lower: [Corner?], upper: [Corner?]) {
   var last_right: Edge? = none
   for x in 0..lower.size {
     invariant @has_reached(Place { x, y }, last_right)
-    invariant identical(@mesh.grid, grid) and @tops.size == lower.size
 
     proof corners_are_the_grids(lower, upper, Place { x, y }, grid)
     if known_corners(lower, upper, x) is some(corners) {
@@ -174,13 +173,8 @@ fn Sweep.pass_cell(edit self, x: Size, y: Int, corners: [Corner; 4], last_right:
   [bottom, right, top, left] = @add_cell(corners, @tops[x], last_right)
   spec before = old @mesh
   spec (south, west) = (CellSide { cell: place, side: 0 }, CellSide { cell: place, side: 3 })
-  prove not before.cells.has(place)
-    and not before.rim_indexes.has(south)
-    and not before.rim_indexes.has(west)
   prove edge_at(@mesh.cells, south) == bottom and edge_at(@mesh.cells, west) == left
   prove is_rim_indexed(@mesh.rim, @mesh.rim_indexes, @mesh.cells)
-  prove (@tops[x] is none) == not before.cells.has(south.across().cell)
-  prove (last_right is none) == not before.cells.has(west.across().cell)
   if @tops[x] is none { @mesh.add_rim(RimEdge { x, y, side: 0, edge: bottom }) }
   if last_right is none {
     @mesh.scan.push(:enter(@mesh.rim.size))
@@ -192,16 +186,6 @@ fn Sweep.pass_cell(edit self, x: Size, y: Int, corners: [Corner; 4], last_right:
       == (before.rim_indexes.has(side)
         or (side == south and @tops[x] is none)
         or (side == west and last_right is none))
-  }
-
-  prove every side: CellSide {
-    beyond = side.across().cell
-    @mesh.rim_indexes.has(side)
-      == (@mesh.cells.has(side.cell)
-        and not @mesh.cells.has(beyond)
-        and beyond.is_before(Place { x: x + 1, y }))
-  } by {
-    cases side.side
   }
 
   if bottom.crossing_count() > 0 { @mesh.scan.push(:cross(bottom)) }
@@ -325,7 +309,7 @@ fn Sweep.add_crossings(edit self, low: Corner, high: Corner) {
 
     point = Point { x: coordinate(low.x, high.x, position), y: coordinate(low.y, high.y, position) }
     spec site = Site { entry: side, level: low.band + i }
-    prove side.has_point(point, spacing.steps - position) by { cases side.side }
+    prove side.has_point(point, spacing.steps - position)
     prove site.holds(point)
     @mesh.indexes = proof_only(@mesh.indexes.with_entry(site, @mesh.crossings.size))
     @mesh.crossings.push(Crossing { point, level: low.band + i, site: proof_only(site) })

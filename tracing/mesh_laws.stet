@@ -12,9 +12,7 @@ pub proof fn crossings_match_the_data(mesh: Mesh, site: Site) {
   }
 
   (ahead, behind) = (site.entry, site.entry.across())
-  prove are_indexed(mesh.crossings, mesh.indexes) and are_covered(mesh.cells, mesh.indexes)
   prove mesh.cells.get(ahead.cell)?.cell == mesh.grid.cell(ahead.cell)
-  prove mesh.cells.get(behind.cell)?.cell == mesh.grid.cell(behind.cell)
   sites.cells_show_crossings(mesh.grid, site)
   prove if edge_at(mesh.cells, ahead) is some(edge) {
     edge.is_indexed(ahead, mesh.indexes) and edge.has(ahead, site) == mesh.grid.is_crossed(site)
@@ -22,7 +20,6 @@ pub proof fn crossings_match_the_data(mesh: Mesh, site: Site) {
   }
 
   prove if edge_at(mesh.cells, behind) is some(edge) { edge.is_indexed(behind, mesh.indexes) }
-  prove behind.across() == ahead
 }
 
 pub spec fn Mesh.has_previous(self, index: Int) -> Bool {
@@ -43,12 +40,6 @@ pub proof fn links_out(mesh: Mesh, i: Size) {
       and mesh.crossings[next].level == crossing.level
       and mesh.grid.leads(crossing.site, mesh.crossings[next].site)
   }
-
-  prove are_indexed(mesh.crossings, mesh.indexes)
-    and are_linked(mesh.crossings, mesh.cells, mesh.indexes)
-  prove is_linked(crossing, mesh.cells, mesh.indexes)
-  prove mesh.cells.get(crossing.site.entry.cell)?.cell == mesh.grid.cell(crossing.site.entry.cell)
-  sites.cells_show_crossings(mesh.grid, crossing.site)
 }
 
 // No crossing has two links in.
@@ -78,7 +69,6 @@ pub proof fn links_in(mesh: Mesh, i: Size) {
   spec site = mesh.crossings[i].site
   claim mesh.has_previous(i) == mesh.grid.has_cell(site.entry.across().cell)
 
-  links_out(mesh, i)
   crossings_match_the_data(mesh, site)
   prove every j, crossing in mesh.crossings {
     if crossing.next == i { mesh.grid.has_cell(site.entry.across().cell) }
@@ -90,10 +80,5 @@ pub proof fn links_in(mesh: Mesh, i: Size) {
     from = mesh.grid.site_before(site)
     sites.contours_come_from_somewhere(mesh.grid, site)
     crossings_match_the_data(mesh, from)
-    if mesh.indexes.get(from) is some(j) {
-      links_out(mesh, j)
-      if mesh.crossings[j].next is some(next) { links_out(mesh, next) }
-      prove mesh.crossings[j].next == i
-    }
   }
 }

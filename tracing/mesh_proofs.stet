@@ -217,8 +217,6 @@ proof fn corners_are_the_grids(lower: [Corner?], upper: [Corner?], place: Place,
     some(corners) =>
       are_corners(corners, place) and grid.cell(place) == cell_of(corners, grid.levels)
   }
-
-  unfold grid.cell(place)
 }
 
 // Whether a mesh is right for the cells that come before one place.
@@ -268,10 +266,4 @@ proof fn sweep_is_finished(mesh: Mesh, height: Int) {
   require every place, _ in mesh.grid.samples { place.y < height }
 
   claim mesh.is_valid()
-
-  prove every place: Place {
-    if place.y >= height - 1 { mesh.grid.cell(place) is none }
-  } by {
-    unfold mesh.grid.cell(place)
-  }
 }

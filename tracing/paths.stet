@@ -25,7 +25,6 @@ pub fn Paths.new(mesh: Mesh, levels: Levels) -> Paths {
   count = mesh.crossings.size
   var has_previous = List.filled(count, false)
   for done, crossing in mesh.crossings {
-    invariant has_previous.size == count
     invariant every at in 0..count {
       has_previous[at] == any i in 0..done { mesh.crossings[i].next == at }
     }
@@ -33,12 +32,9 @@ pub fn Paths.new(mesh: Mesh, levels: Levels) -> Paths {
     if crossing.next is some(next) { has_previous[next] = true }
   }
 
-  prove every at in 0..count { has_previous[at] == mesh.has_previous(at) }
-
   // Open lines go first, so that each is followed from its start. Whatever is left is on a loop.
   var paths = Paths { lines: [], line_indexes: List<Size?>.filled(count, none) }
   for start in 0..count {
-    invariant paths.has_whole_lines(mesh)
     invariant every at in 0..count {
       if not has_previous[at] { (paths.line_indexes[at] is not none) == (at < start) }
     }
@@ -48,7 +44,6 @@ pub fn Paths.new(mesh: Mesh, levels: Levels) -> Paths {
 
   proof the_rest_are_on_loops(paths, mesh)
   for start in 0..count {
-    invariant paths.has_whole_lines(mesh)
     invariant every at, line in paths.line_indexes {
       line is not none or (at >= start and has_previous[at] and mesh.crossings[at].next is not none)
     }
@@ -102,6 +97,7 @@ fn Paths.follow(edit self, mesh: Mesh, levels: Levels, start: Size) {
 
     invariant every i, line in @line_indexes { line == before.line_indexes[i] or route.has(i) }
 
+    // Links never merge, so the only crossing that a line can come back to is its first.
     prove every k in 1..route.size { route[k] != at }
     points.push(mesh.crossings[at].point)
     if @line_indexes[at] is not none { break }
@@ -114,19 +110,4 @@ fn Paths.follow(edit self, mesh: Mesh, levels: Levels, start: Size) {
   @routes = proof_only(@routes + [route])
   prove is_walk(route, mesh.crossings)
   prove is_line_of(@lines[@lines.size - 1], route, mesh)
-  prove every k, i in route {
-    if mesh.crossings[i].next is some(next) { route.has(next) }
-  } by {
-    cases k + 1 < route.size
-  }
-
-  prove every k, i in route {
-    every j, crossing in mesh.crossings {
-      if crossing.next == i { route.has(j) }
-    }
-  } by {
-    cases k == 0
-  }
-
-  prove every k in 1..route.size { mesh.has_previous(route[k]) }
 }

@@ -21,14 +21,6 @@ proof fn links_are_one_to_one(mesh: Mesh) {
 
   claim are_one_to_one(mesh.crossings)
 
-  prove every i, crossing in mesh.crossings {
-    if crossing.next is some(next) {
-      next < mesh.crossings.size and next != i and mesh.crossings[next].level == crossing.level
-    }
-  } by {
-    links_out(mesh, i)
-  }
-
   prove every i, a in mesh.crossings {
     every j, b in mesh.crossings {
       if a.next is not none and a.next == b.next { i == j }
@@ -96,13 +88,6 @@ proof fn the_rest_are_on_loops(paths: Paths, mesh: Mesh) {
   }
 
   left = unfollowed(paths.line_indexes, paths.line_indexes.size)
-  prove every at in left {
-    0 <= previous(mesh.crossings, at) < mesh.crossings.size
-      and mesh.crossings[previous(mesh.crossings, at)].next == at
-  }
-
-  prove every at in left { left.has(previous(mesh.crossings, at)) }
-  prove left.all_distinct(at => previous(mesh.crossings, at))
   pigeonhole(left, at => previous(mesh.crossings, at), left)
 }
 

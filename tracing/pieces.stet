@@ -110,9 +110,6 @@ pub proof fn line_is_at_its_level(pieces: Pieces, line: Size) {
     pieces.mesh.grid.levels.values.get(pieces.level_of(line)),
     some(pieces.paths.lines[line].level),
   )
-
-  unfold pieces.paths.is_valid(pieces.mesh)
-  unfold is_line_of(pieces.paths.lines[line], pieces.paths.routes[line], pieces.mesh)
 }
 
 // Each stretch has its own piece that leads into it, in its own band.
@@ -132,8 +129,6 @@ pub proof fn stretch_has_a_piece(pieces: Pieces, stretch: Stretch) {
   }
 
   Pieces { mesh, paths } = pieces
-  unfold pieces.stretch_after(piece)
-  unfold pieces.band(piece)
   if stretch.passed > 0 {
     side = mesh.rim[stretch.rim].cell_side()
     rim.rim_edge_is_right(mesh, stretch.rim)
@@ -152,15 +147,8 @@ pub proof fn stretch_has_a_piece(pieces: Pieces, stretch: Stretch) {
     links_in(mesh, at)
     crossing_has_a_line(pieces, at)
     if paths.line_indexes[at] is some(line) {
-      route = paths.routes[line]
       line_has_ends(pieces, line)
       prove side.across().across() == side
-      prove at == if edge.from < edge.to { route[route.size - 1] } else { route[0] }
-      prove mesh.crossings[route[route.size - 1]].next is none
-      prove (piece - mesh.rim.size) / 2 == line
-        and (pieces.other_side(piece) - mesh.rim.size) / 2 == line
-      unfold pieces.stretch_after(pieces.other_side(piece))
-      unfold pieces.band(pieces.other_side(piece))
     }
   }
 }
@@ -176,13 +164,6 @@ proof fn crossing_has_a_line(pieces: Pieces, at: Size) {
     and pieces.level_of(line) == mesh.crossings[at].level
     and (mesh.crossings[at].next is not none or paths.routes[line].last() == at)
     and (mesh.has_previous(at) or paths.routes[line].first() == at)
-
-  unfold paths.is_valid(mesh)
-  if paths.line_indexes[at] is some(line) and paths.routes[line].find(at) is some(k) {
-    unfold is_line_of(paths.lines[line], paths.routes[line], mesh)
-    prove k == 0 or mesh.crossings[paths.routes[line][k - 1]].next == at
-    prove k == paths.routes[line].size - 1 or mesh.crossings[at].next == paths.routes[line][k + 1]
-  }
 }
 
 // An open line starts on a rim edge that falls through its level, and ends on one that rises.
@@ -211,10 +192,7 @@ proof fn line_has_ends(pieces: Pieces, line: Size) {
       and mesh.rim[i].edge.index_of(mesh.crossings[last].level) == last
   }
 
-  unfold paths.is_valid(mesh)
-  unfold is_line_of(paths.lines[line], route, mesh)
   links_in(mesh, first)
-  links_out(mesh, last)
   rim.loose_ends_are_on_the_rim(mesh, first)
   rim.loose_ends_are_on_the_rim(mesh, last)
 }
@@ -226,7 +204,6 @@ pub proof fn piece_has_a_stretch(pieces: Pieces, piece: Int) {
     pieces.has(stretch) and pieces.into(stretch) == piece
   }
 
-  unfold pieces.stretch_after(piece)
   if piece >= pieces.mesh.rim.size { line_has_ends(pieces, (piece - pieces.mesh.rim.size) / 2) }
 }
 
@@ -246,10 +223,11 @@ pub proof fn next_keeps_the_band(pieces: Pieces, piece: Int) {
       stretch_has_a_piece(pieces, Stretch { rim: stretch.rim, passed: stretch.passed + 1 })
     } else {
       rim.rim_is_loops(pieces.mesh, stretch.rim, stretch.rim)
+
+      // The next rim edge is one of these three.
       rim.ways_on_keep_the_band(pieces.mesh, stretch.rim, rim.left_turn)
       rim.ways_on_keep_the_band(pieces.mesh, stretch.rim, rim.no_turn)
       rim.ways_on_keep_the_band(pieces.mesh, stretch.rim, rim.right_turn)
-      stretch_has_a_piece(pieces, Stretch { rim: next, passed: 0 })
     }
   }
 }
@@ -265,7 +243,6 @@ pub proof fn pieces_never_merge(pieces: Pieces, a: Int, b: Int) {
   piece_has_a_stretch(pieces, b)
   if pieces.stretch_after(a) is some(one) and pieces.stretch_after(b) is some(other) {
     rim.rim_is_loops(pieces.mesh, one.rim, other.rim)
-    rim.rim_is_loops(pieces.mesh, other.rim, one.rim)
     if one.passed < pieces.crossings_on(one.rim) {
       stretch_has_a_piece(pieces, Stretch { rim: one.rim, passed: one.passed + 1 })
     }

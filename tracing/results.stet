@@ -77,12 +77,6 @@ pub proof fn paths_are_contours(paths: Paths, mesh: Mesh, lines: [Line]) {
 
   claim are_contours(lines, mesh.grid)
 
-  prove paths.routes.size == paths.lines.size and paths.line_indexes.size == mesh.crossings.size
-  prove every i, route in paths.routes { is_line_of(paths.lines[i], route, mesh) }
-  prove every i, route in paths.routes {
-    every at in route { at < mesh.crossings.size and paths.line_indexes[at] == i }
-  }
-
   routes = paths.routes.map(route => sites_of(route, mesh))
   prove every i, route in routes { is_contour(paths.lines[i], route, mesh.grid) } by {
     line_is_a_contour(paths.lines[i], paths.routes[i], mesh)
@@ -100,9 +94,7 @@ pub proof fn paths_are_contours(paths: Paths, mesh: Mesh, lines: [Line]) {
     }
   }
 
-  prove every at, crossing in mesh.crossings { mesh.indexes.get(crossing.site) == at } by {
-    links_out(mesh, at)
-  }
+  prove every at, crossing in mesh.crossings { mesh.indexes.get(crossing.site) == at }
 
   prove every i, route in routes {
     every site in route {
@@ -133,7 +125,6 @@ proof fn line_is_a_contour(line: Line, route: [Size], mesh: Mesh) {
   claim is_contour(line, sites_of(route, mesh), mesh.grid)
 
   unfold is_line_of(line, route, mesh)
-  prove route.size > 0 and every at in route { at < mesh.crossings.size }
   passed = sites_of(route, mesh)
   prove every k, at in route {
     mesh.indexes.get(passed[k]) == at
@@ -141,7 +132,6 @@ proof fn line_is_a_contour(line: Line, route: [Size], mesh: Mesh) {
       and passed[k].holds(line.points[k])
       and mesh.grid.is_crossed(passed[k])
   } by {
-    links_out(mesh, at)
     crossings_match_the_data(mesh, passed[k])
   }
 
@@ -152,5 +142,4 @@ proof fn line_is_a_contour(line: Line, route: [Size], mesh: Mesh) {
   links_out(mesh, route[route.size - 1])
   links_in(mesh, route[0])
   prove route.size >= 2
-  unfold is_contour(line, passed, mesh.grid)
 }

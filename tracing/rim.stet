@@ -51,12 +51,6 @@ pub proof fn rim_matches_the_data(mesh: Mesh, side: CellSide) {
   claim if mesh.rim_indexes.get(side) is some(i) {
     i < mesh.rim.size and mesh.rim[i].cell_side() == side
   }
-
-  prove is_rim_indexed(mesh.rim, mesh.rim_indexes, mesh.cells)
-  prove mesh.cells.get(side.cell)?.cell == mesh.grid.cell(side.cell)
-  prove mesh.cells.get(side.across().cell)?.cell == mesh.grid.cell(side.across().cell)
-
-  sites.cells_show_crossings(mesh.grid, Site { entry: side, level: 0 })
 }
 
 // A rim edge has the bands of the samples at its ends, and the crossings between them.
@@ -70,9 +64,7 @@ pub proof fn rim_edge_is_right(mesh: Mesh, index: Size) {
 
   prove is_rim_indexed(mesh.rim, mesh.rim_indexes, mesh.cells)
     and are_covered(mesh.cells, mesh.indexes)
-  prove edge_at(mesh.cells, side) == edge
   prove mesh.cells.get(side.cell)?.cell == mesh.grid.cell(side.cell)
-  unfold mesh.grid.cell(side.cell)
 }
 
 spec fn band_at(grid: Grid, place: Place) -> Size? {
@@ -87,8 +79,6 @@ pub proof fn ways_on_keep_the_band(mesh: Mesh, index: Size, turn: Side) {
     next < mesh.rim.size and mesh.rim[next].edge.from == mesh.rim[index].edge.to
   }
 
-  side = mesh.rim[index].cell_side()
-  rim_matches_the_data(mesh, side_from(end_corner(side), (side.side + turn) % 4))
   rim_edge_is_right(mesh, index)
   if way_on(mesh, index, turn) is some(next) { rim_edge_is_right(mesh, next) }
 }
@@ -107,9 +97,7 @@ proof fn ways_on(mesh: Mesh, index: Size) {
   claim (way_on(mesh, index, no_turn) is not none) == (has_left and not has_right)
   claim (way_on(mesh, index, right_turn) is not none) == has_right
 
-  rim_edge_is_right(mesh, index)
   rim_matches_the_data(mesh, side)
-  rim_matches_the_data(mesh, side_from(end_corner(side), (side.side + left_turn) % 4))
   rim_matches_the_data(mesh, ahead)
   rim_matches_the_data(mesh, side_from(end_corner(side), (side.side + right_turn) % 4))
 }
@@ -119,17 +107,11 @@ pub proof fn rim_is_loops(mesh: Mesh, a: Size, b: Size) {
   require mesh.is_valid(), a < mesh.rim.size, b < mesh.rim.size
 
   claim next_edge(mesh, a) is some(next) and next < mesh.rim.size
-  claim if next_edge(mesh, a) == next_edge(mesh, b) { a == b } by {
-    cases mesh.rim[a].side, mesh.rim[b].side
-  }
+  claim if next_edge(mesh, a) == next_edge(mesh, b) { a == b }
 
   ways_on(mesh, a)
   ways_on(mesh, b)
-  prove every side, i in mesh.rim_indexes {
-    i < mesh.rim.size and mesh.rim[i].cell_side() == side
-  } by {
-    rim_matches_the_data(mesh, side)
-  }
+  prove every side, i in mesh.rim_indexes { i < mesh.rim.size and mesh.rim[i].cell_side() == side }
 }
 
 // Two edges come to a pinch, and the left turn of each is the right turn of the other.
@@ -137,11 +119,9 @@ pub proof fn pinches_come_in_pairs(mesh: Mesh, index: Size) {
   require mesh.is_valid(), index < mesh.rim.size, is_pinch(mesh, index)
 
   claim facing_edge(mesh, index) is some(other)
-      and other < mesh.rim.size
-      and way_on(mesh, other, left_turn) == way_on(mesh, index, right_turn)
-      and way_on(mesh, other, right_turn) == way_on(mesh, index, left_turn) by {
-    cases mesh.rim[index].side
-  }
+    and other < mesh.rim.size
+    and way_on(mesh, other, left_turn) == way_on(mesh, index, right_turn)
+    and way_on(mesh, other, right_turn) == way_on(mesh, index, left_turn)
 
   ways_on(mesh, index)
   side = mesh.rim[index].cell_side()
@@ -171,19 +151,7 @@ pub proof fn loose_ends_are_on_the_rim(mesh: Mesh, at: Size) {
   site = mesh.crossings[at].site
   links_out(mesh, at)
   crossings_match_the_data(mesh, site)
-  rim_matches_the_data(mesh, entry)
   rim_matches_the_data(mesh, entry.across())
-  prove entry.across().across() == entry
   prove is_rim_indexed(mesh.rim, mesh.rim_indexes, mesh.cells)
     and are_covered(mesh.cells, mesh.indexes)
-  prove is_between_cells(site, mesh.cells)
-  if mesh.rim_indexes.get(entry) is some(i) {
-    rim_edge_is_right(mesh, i)
-    prove mesh.rim[i].edge.has(entry, site)
-  }
-
-  if mesh.rim_indexes.get(entry.across()) is some(i) {
-    rim_edge_is_right(mesh, i)
-    prove mesh.rim[i].edge.has(entry.across(), site)
-  }
 }

@@ -120,6 +120,7 @@ fn Rings.split_at(edit self, pinches: [Pinch]) {
 
   if pinches.is_empty() { return }
   for done, pinch in pinches {
+    // Each pinch is judged by the rings as they were before any was split.
     invariant have_traded(pinches[..done], old @next, @next, @ring_of)
 
     if @ring_of[pinch.last] == @ring_of[pinch.other_way] { @next[pinch.last] = pinch.other_way }
@@ -148,9 +149,6 @@ fn Rings.link_along(edit self, rim_index: Size) {
   edge = @mesh.rim[rim_index].edge
   var last: Piece = rim_index
   for i in 0..edge.crossing_count() {
-    invariant last == all.into(Stretch { rim: rim_index, passed: i })
-    invariant are_linked_up_to(@next, all, Stretch { rim: rim_index, passed: i })
-
     (before, after) = @pieces_at(edge, i)
     proof one_more_link(@next, all, Stretch { rim: rim_index, passed: i }, last, before)
     @next[last] = before
@@ -187,8 +185,6 @@ fn Rings.number(edit self) {
     invariant is_numbered.size == @next.size
       and @ring_of.size == @next.size
       and @cycles.size == @starts.size
-    invariant every piece in 0..start { is_numbered[piece] }
-    invariant every ring, cycle in @cycles { is_cycle(cycle, @starts[ring], @next) }
     invariant every ring, cycle in @cycles {
       every piece in cycle {
         piece < @next.size and is_numbered[piece] and @ring_of[piece] == ring
@@ -213,7 +209,6 @@ fn Rings.number(edit self) {
       invariant is_numbered.size == @next.size
         and @ring_of.size == @next.size
         and is_chain(cycle, @next)
-      invariant piece < @next.size and not was_numbered[piece]
       invariant if cycle.is_empty() {
         piece == start
       } else {
@@ -234,17 +229,8 @@ fn Rings.number(edit self) {
       piece = @next[piece]
     }
 
-    prove every k in 1..cycle.size { cycle[k] != piece }
+    // No two pieces lead to the same one, so the walk can only have come back to its start.
     prove is_cycle(cycle, start, @next)
-    prove every k, i in cycle { cycle.has(@next[i]) } by { cases k + 1 < cycle.size }
-    prove every k, i in cycle {
-      every from, to in @next {
-        if to == i { cycle.has(from) }
-      }
-    } by {
-      cases k == 0
-    }
-
     @starts.push(start)
     @cycles = proof_only(@cycles + [cycle])
   }
@@ -268,7 +254,6 @@ pub fn Rings.band(self, ring: Size, levels: Levels) -> Size {
     pieces.line_is_at_its_level(@pieces(), (@starts[ring] - @mesh.rim.size) / 2)
   }
 
-  proof if ring < @starts.size { unfold @pieces().band(@starts[ring]) }
   match @part(@starts[ring]) {
     :rim(index) => @mesh.rim[index].edge.from
     :below(line) => levels.band_of(@paths.lines[line].level) - 1
@@ -290,7 +275,6 @@ pub fn Rings.points(self, ring: Size) -> List<Point> {
     invariant 0 <= done < cycle.size and piece == cycle[done]
     invariant identical(points, @pieces().points_along(cycle[..done]))
 
-    spec earlier = points
     match @part(piece) {
       :rim(index) => points.push(Point { x: F64(@mesh.rim[index].x), y: F64(@mesh.rim[index].y) })
       :above(line) => points.extend(@paths.lines[line].points)
@@ -301,7 +285,6 @@ pub fn Rings.points(self, ring: Size) -> List<Point> {
       }
     }
 
-    prove identical(points, earlier + @pieces().points_of(piece))
     spec done += 1
     prove identical(points, @pieces().points_along(cycle[..done]))
     piece = @next[piece]

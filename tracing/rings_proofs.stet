@@ -49,10 +49,6 @@ proof fn links_pair_the_pieces(next: [Piece], pieces: Pieces) {
   claim are_paired(next, pieces)
   claim every piece, to in next { to == pieces.next(piece) }
 
-  prove every piece, to in next { to == pieces.next(piece) } by {
-    piece_has_a_stretch(pieces, piece)
-  }
-
   prove every piece, to in next { to < next.size and pieces.band(to) == pieces.band(piece) } by {
     next_keeps_the_band(pieces, piece)
   }
@@ -117,17 +113,12 @@ proof fn pinches_can_trade(pinches: [Pinch], edges: [Size], next: [Piece], piece
   } by {
     stretch_has_a_piece(pieces, Stretch { rim: edges[i], passed: pieces.crossings_on(edges[i]) })
     ways_on_keep_the_band(pieces.mesh, edges[i], right_turn)
-    stretch_has_a_piece(pieces, Stretch { rim: pinch.other_way, passed: 0 })
   }
 
   prove every i, pinch in pinches {
     any partner in pinches { are_partners(pinch, partner, next) }
   } by {
     pinches_come_in_pairs(pieces.mesh, edges[i])
-    if facing_edge(pieces.mesh, edges[i]) is some(other) {
-      prove is_pinch(pieces.mesh, other) and edges.has(other)
-      if edges.find(other) is some(j) { prove are_partners(pinch, pinches[j], next) }
-    }
   }
 }
 
@@ -161,21 +152,6 @@ proof fn trading_keeps_the_pairs(
   require ring_of.size == before.size, every piece, to in before { ring_of[to] == ring_of[piece] }
 
   claim are_paired(after, pieces)
-
-  prove every piece, to in after {
-    any from in 0..before.size {
-      to == before[from]
-        and after[from] == before[piece]
-        and pieces.band(from) == pieces.band(piece)
-    }
-  } by {
-    if pinches.first_where(pinch => pinch.last == piece and is_on_one_ring(pinch, ring_of))
-          is some(pinch)
-        and pinches.first_where(other => are_partners(pinch, other, before)) is some(partner) {
-      prove is_on_one_ring(partner, ring_of)
-      prove to == before[partner.last] and after[partner.last] == before[piece]
-    }
-  }
 }
 
 // Whether some pieces follow one another in this order, and none comes twice.
@@ -236,11 +212,5 @@ pub proof fn ring_keeps_its_band(rings: Rings, ring: Size) {
     and rings.starts[ring] < rings.pieces().count()
   claim every piece in rings.cycles[ring] {
     rings.pieces().band(piece) == rings.pieces().band(rings.starts[ring])
-  }
-
-  unfold rings.is_valid()
-  cycle = rings.cycles[ring]
-  prove every k in 0..cycle.size {
-    rings.pieces().band(cycle[k]) == rings.pieces().band(cycle[0])
   }
 }

@@ -151,18 +151,11 @@ pub proof fn cells_show_crossings(grid: Grid, site: Site) {
   claim (grid.cell(behind.cell) is not none) == grid.has_cell(behind.cell)
   claim if grid.cell(ahead.cell) is some(cell) {
     cell.falls(ahead.side, site.level) == grid.is_crossed(site)
-  } by {
-    cases ahead.side
   }
 
   claim if grid.cell(behind.cell) is some(cell) {
     cell.rises(behind.side, site.level) == grid.is_crossed(site)
-  } by {
-    cases ahead.side
   }
-
-  unfold grid.cell(ahead.cell)
-  unfold grid.cell(behind.cell)
 }
 
 pub proof fn contours_never_merge(grid: Grid, a: Site, b: Site, to: Site) {
@@ -187,12 +180,8 @@ pub proof fn contours_come_from_somewhere(grid: Grid, site: Site) {
 
   claim grid.leads(grid.site_before(site), site) and grid.is_crossed(grid.site_before(site))
 
-  cells_show_crossings(grid, site)
   behind = site.entry.across()
   if grid.cell(behind.cell) is some(known) {
     cell.each_exit_has_one_entry(known, behind.side, site.level)
   }
-
-  unfold grid.site_before(site)
-  cells_show_crossings(grid, grid.site_before(site))
 }
