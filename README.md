@@ -88,24 +88,57 @@ levels, which gives 7 million points, take about a second and a gigabyte.
 
 ## What's proved
 
-The proofs are about one value, one edge or one cell.
+These hold of what `trace` and `lines` return, for a grid of any size. tracing/results.stet has the
+exact statements.
 
-- Sorting the levels loses none and adds none, and a value's band is above exactly the levels that
-  it's at or above.
+- **Lines are where the data says.** A level's lines have one point between each two neighbouring
+  samples of a known cell that are on opposite sides of it, and no other points. Each such point is
+  on exactly one line, once, apart from a loop's repeat of its first.
+- **Lines are whole.** Each goes from side to side of known cells, with higher ground on its left.
+  It closes, or has both ends on the edge of the known data.
+- **Bands share their lines' points.** Each line is in the rings of the band above it once, and in
+  those of the band below it once, in reverse. The rings have no other points but the samples along
+  the edge of the known data, each in its own band. Every ring closes, and there's a band between
+  each two levels.
+- **The limits** are the ones given above. A bad size, a level that isn't finite or too many levels
+  is always refused, and good ones are never refused for those reasons.
+
+These hold of one edge or one cell.
+
 - The crossings on an edge get positions that are strictly between its two samples, and strictly in
-  order of level.
-- In a cell, each contour that comes in goes out, and each way out is used by exactly one contour.
+  order of level. Each is at most 2^-28 for each of those levels from where interpolation puts it,
+  and none is moved unless one would be on a sample or on another.
+- Interpolation gives the nearest 2^-28 to `(level - low) / (high - low)`, as F64s work that out,
+  unless `high - low` overflows.
 - The ends of two segments in a cell never alternate around it, at one level or two, even in a
   saddle. That's the condition for straight segments not to cross.
 
+Where the proofs stop:
+
+- They're about calls that return. They don't rule out a panic or an endless loop.
+- "The data" is what `sample` returns, if it has no effects. If it has, such as reading a file, the
+  result is only proved right for some grid, and it's tested that this is the one it gave.
+- A point is proved to be a whole number of steps strictly inside its edge, divided by 2^28. That
+  the division is exact, and that the number is the position worked out for it, are only tested.
+- The claims use the code's own rule for which way a saddle goes, so that rule is only tested.
+
+## What's checked on every call
+
+A hole has to be attached to an outline of its own band, or `trace` panics. The proof about bands
+rests on that check. Indexes and arithmetic that aren't proved are checked too.
+
 ## What's only tested
 
-Interpolating, turning positions into points, joining cells into lines and rings, and attaching
-holes are only tested. So are the rules about a whole result: that lines never meet and end only at
-the edge of the data, that polygons are valid and tile the known cells, and that bands share their
-lines' points. The tests check those in exact arithmetic, on generated grids with gaps, ties and
-extreme values, and on every two-cell grid of three values and gaps. They also compare the lines
-with the textbook's table of 16 cases. test/large.stet checks areas, holes and time on grids of a
-million samples.
+- That lines never meet, across a whole result.
+- That a ring joins its pieces in the right order, so that polygons are valid and tile the known
+  cells, and that each hole is in the polygon directly around it.
+- That lines come in order of level, that each sample is asked for once, that one which isn't finite
+  is refused, and what each refusal says.
+- Time.
 
-Indexes and arithmetic that aren't proved are checked at run time, and would panic.
+| Where | What it does |
+|-|-|
+| tests/ | Checks every rule about results by brute force, in exact arithmetic. It uses generated grids of up to 16 by 16 with gaps, ties and extreme values, and every two-cell grid of three values and gaps. |
+| test/large.stet | Checks every point, segment, ring and hole of nine grids with about a million samples or levels, against the textbook's table. Those have no values that overflow. |
+| test/speed.stet | Checks that 64 times the samples cost at most 7 times as much for each sample, level and point, and at most 10 times what sorting takes for each number. |
+| test/most_levels.stet | Tries both sides of the limit on levels. It takes 2 GB. |
