@@ -61,6 +61,9 @@ pub fn trace<E>(
       and not fails :size_out_of_range(_, _)
   }
 
+  // If `sample` has no effects, a good grid is never refused, and a bad one always is.
+  claim succeeds == (is_traceable(width, height, levels) and are_usable(width, height, sample))
+
   // These are the contours and bands of some grid. If `sample` has no effects, it's the grid that
   // it gives.
   claim if succeeds {
@@ -101,6 +104,9 @@ pub fn lines<E>(
       and not fails :size_out_of_range(_, _)
   }
 
+  // If `sample` has no effects, a good grid is never refused, and a bad one always is.
+  claim succeeds == (is_traceable(width, height, levels) and are_usable(width, height, sample))
+
   // The lines are the contours of some grid. If `sample` has no effects, it's the grid that it
   // gives.
   claim if succeeds {
@@ -138,6 +144,17 @@ spec fn is_traceable(width: Int, height: Int, levels: [F64]) -> Bool {
     and every level in levels { level.is_finite() }
 }
 
+// Whether every sample is finite or missing.
+spec fn are_usable<E>(width: Int, height: Int, sample: fn(Int, Int) -> F64? fails E) -> Bool {
+  every x: Size {
+    every y: Size {
+      if x < width and y < height {
+        sample(x, y) succeeds and if sample(x, y) is some(value) { value.is_finite() }
+      }
+    }
+  }
+}
+
 fn checked_levels(levels: [F64]) -> Levels fails Problem {
   if levels.size > max_levels { fail :too_many_levels }
   if levels.find_where(level => not level.is_finite()) is some(i) { fail :level_not_finite(i) }
@@ -158,6 +175,9 @@ fn checked_mesh<E>(
   }
 
   claim not fails :too_many_levels and not fails :level_not_finite(_)
+  claim if 0 <= width <= max_side and 0 <= height <= max_side {
+    succeeds == are_usable(width, height, sample)
+  }
 
   if not (0 <= width <= max_side and 0 <= height <= max_side) {
     fail Problem.size_out_of_range(width, height)

@@ -66,6 +66,13 @@ pub fn Mesh.new<E>(
 ) -> Mesh fails E {
   claim if succeeds { result.is_valid() and identical(result.grid.levels, levels) }
   claim if succeeds { result.grid.has_samples(width, height, sample) }
+  claim if every x: Size {
+    every y: Size {
+      if x < width and y < height { sample(x, y) succeeds }
+    }
+  } {
+    succeeds
+  }
 
   mesh = Mesh { grid: proof_only(Grid { samples: SpecMap<Place, F64>(), levels }) }
   var sweep = Sweep { levels, mesh, tops: List<Edge?>.filled(width, none) }
