@@ -10,7 +10,8 @@ pub fn expect_line_rules(grid: Grid, lines: [Line]) {
   for line in lines {
     expect line.points.size >= 2
     ends = [line.points[0], line.points[line.points.size - 1]]
-    expect line.is_closed() or ends.all(end => is_on_rim(grid, Exact.of(end)))
+    expect line.is_closed() == (ends[0] == ends[1])
+    expect ends.all(end => is_on_rim(grid, Exact.of(end)) != line.is_closed())
   }
 }
 
