@@ -31,6 +31,10 @@ pub fn Cell.exit(self, entry: Side, level: Int) -> Side {
   require @falls(entry, level)
 
   claim @rises(result, level)
+  claim if @falls((entry + 2) % 4, level) {
+    cut_off = if result == (entry + 1) % 4 { result } else { entry }
+    (level < @corners[cut_off]) != (level < @center)
+  }
 
   right = (entry + 1) % 4
   left = (entry + 3) % 4

@@ -14,3 +14,14 @@ test "the center is the mean of the corners, however large they are" {
   expect center_value([1.0, 2.0, 4.0, 9.0]) == 4.0
   expect center_value([F64.max_value(); 4]) == F64.max_value()
 }
+
+// Sums of tenths often round differently in different orders.
+test "the center is the same however the cell is turned or mirrored" {
+  for digits in 0..10_000 {
+    [a, b, c, d] =
+      [1, 10, 100, 1000].map(place => F64(digits / place % 10) / 10.0) else panic("there are four")
+    center = center_value([a, b, c, d])
+    expect center.is_near((a + b + c + d) / 4.0, F64.epsilon())
+    expect center_value([b, c, d, a]) == center and center_value([d, c, b, a]) == center
+  }
+}
