@@ -7,7 +7,7 @@ import ./tracing/bands
 import ./tracing/levels { Levels }
 import ./tracing/mesh { Mesh }
 import ./tracing/paths { Paths }
-import ./tracing/results { are_bands, are_contours }
+import ./tracing/results { are_bands, are_by_level, are_contours }
 import ./tracing/shapes
 import ./tracing/sites { Grid }
 import ./tracing/spacing
@@ -83,6 +83,8 @@ pub fn trace<E>(
     }
   }
 
+  claim if succeeds { are_by_level(result.lines) }
+
   sorted = checked_levels(levels)
   mesh = checked_mesh(width, height, sorted, sample)
   paths = Paths.new(mesh, sorted)
@@ -121,6 +123,8 @@ pub fn lines<E>(
     }
   }
 
+  claim if succeeds { are_by_level(result) }
+
   sorted = checked_levels(levels)
   mesh = checked_mesh(width, height, sorted, sample)
   lines_by_level(Paths.new(mesh, sorted), proof_only(mesh))
@@ -130,6 +134,7 @@ fn lines_by_level(take paths: Paths, mesh: ProofOnly<Mesh>) -> List<Line> {
   proved require mesh.is_valid(), paths.is_valid(mesh)
 
   claim are_contours(result, mesh.grid) and is_permutation(result, (old paths).lines)
+  claim are_by_level(result)
 
   found = paths.into_lines_by_level()
   proof results.paths_are_contours(old paths, mesh, found)

@@ -17,6 +17,10 @@ pub spec fn are_contours(lines: [Line], grid: Grid) -> Bool {
   any tracing: Tracing { is_permutation(lines, tracing.lines) and tracing.is_of(grid) }
 }
 
+pub spec fn are_by_level(lines: [Line]) -> Bool {
+  every i in 1..lines.size { not (lines[i].level < lines[i - 1].level) }
+}
+
 // Whether the bands' rings are made of just these lines and the rim. Each line is there once for
 // the band above it and once in reverse for the band below, and so is each rim edge's start for its
 // band.
