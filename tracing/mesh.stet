@@ -9,8 +9,15 @@ import ./shapes { Point }
 import ./sites { CellSide, Grid, Place, Site }
 import ./spacing
 
-// `next` is the index of the contour's next crossing, or none if the known data ends here.
-pub data Crossing { point: Point, level: Size, next: Size? = none, site: ProofOnly<Site> }
+// `next` is the index of the contour's next crossing, or none if the known data ends here. For
+// proofs, `position` is how many steps the point is from its edge's lower sample.
+pub data Crossing {
+  point: Point,
+  level: Size,
+  next: Size? = none,
+  site: ProofOnly<Site>,
+  position: ProofOnly<Int>,
+}
 
 // A side of a known cell that has no known cell beyond it. It starts at (x, y), and has the cell on
 // its left.
@@ -82,6 +89,7 @@ pub fn Mesh.new<E>(
     invariant identical(sweep.levels, levels) and identical(sweep.mesh.grid.levels, levels)
     invariant sweep.has_reached(Place { x: 0, y: y - 1 }, none)
     invariant is_row(upper, y - 1, sweep.mesh.grid)
+    invariant are_placed(sweep.mesh.crossings, sweep.mesh.grid)
     invariant every place, _ in sweep.mesh.grid.samples {
       0 <= place.x < width and 0 <= place.y < y
     }
@@ -126,6 +134,7 @@ pub fn Mesh.new<E>(
       }
     }
 
+    prove are_placed(sweep.mesh.crossings, Grid { samples, levels })
     sweep.mesh.grid = proof_only(Grid { samples, levels })
     sweep.add_row(y - 1, lower, upper)
   }
@@ -144,13 +153,16 @@ fn Sweep.add_row(edit self, y: Int, lower: [Corner?], upper: [Corner?]) {
   proved require lower.size == @tops.size, upper.size == @tops.size
   proved require is_row(lower, y, grid), is_row(upper, y + 1, grid)
   proved require every place, _ in grid.samples { 0 <= place.x < lower.size }
+  proved require are_placed(@mesh.crossings, @mesh.grid)
 
   claim @has_reached(Place { x: 0, y: y + 1 }, none)
+  claim are_placed(@mesh.crossings, @mesh.grid)
   claim identical(@mesh.grid, grid) and @tops.size == lower.size
 
   var last_right: Edge? = none
   for x in 0..lower.size {
     invariant @has_reached(Place { x, y }, last_right)
+    invariant are_placed(@mesh.crossings, @mesh.grid)
 
     proof corners_are_the_grids(lower, upper, Place { x, y }, grid)
     if known_corners(lower, upper, x) is some(corners) {
@@ -172,8 +184,11 @@ fn Sweep.pass_cell(edit self, x: Size, y: Int, corners: [Corner; 4], last_right:
     x < @tops.size,
     identical(@mesh.grid.levels, @levels)
   proved require are_corners(corners, place), @mesh.grid.cell(place) == cell_of(corners, @levels)
+  proved require are_placed(@mesh.crossings, @mesh.grid),
+    every corner in corners { corner.is_of(@mesh.grid) }
 
   claim @has_reached(Place { x: x + 1, y }, result)
+  claim are_placed(@mesh.crossings, @mesh.grid)
   claim identical(@mesh.grid, old @mesh.grid) and @tops.size == old @tops.size
 
   proof sites.neighbours_agree(@mesh.grid, place)
@@ -255,6 +270,10 @@ fn Sweep.add_cell(edit self, corners: [Corner; 4], below: Edge?, beside: Edge?) 
     edge.from == corners[0].band and edge.to == corners[3].band
   }
 
+  proved require are_placed(@mesh.crossings, @mesh.grid), identical(@mesh.grid.levels, @levels)
+  proved require every corner in corners { corner.is_of(@mesh.grid) }
+
+  claim are_placed(@mesh.crossings, @mesh.grid)
   claim are_indexed(@mesh.crossings, @mesh.indexes) and are_covered(@mesh.cells, @mesh.indexes)
   claim are_linked(@mesh.crossings, @mesh.cells, @mesh.indexes)
   claim identical(@mesh.grid, before.grid)
@@ -278,7 +297,9 @@ fn Sweep.add_cell(edit self, corners: [Corner; 4], below: Edge?, beside: Edge?) 
   prove left.is_indexed(CellSide { cell: place, side: 3 }, @mesh.indexes)
   prove every site, i in before.indexes { @mesh.indexes.get(site) == i }
   prove are_linked(@mesh.crossings, before.cells, @mesh.indexes)
+  prove are_placed(@mesh.crossings, @mesh.grid)
   @link_cell(corners, sides)
+  prove are_placed(@mesh.crossings, @mesh.grid)
   @mesh.cells = proof_only(before.cells.with_entry(place, added))
   sides
 }
@@ -286,8 +307,11 @@ fn Sweep.add_cell(edit self, corners: [Corner; 4], below: Edge?, beside: Edge?) 
 fn Sweep.add_edge(edit self, from: Corner, to: Corner) -> Edge {
   proved require are_neighbours(from, to), are_indexed(@mesh.crossings, @mesh.indexes)
   proved require is_unused(side_between(from, to), @mesh.indexes)
+  proved require are_placed(@mesh.crossings, @mesh.grid), identical(@mesh.grid.levels, @levels)
+  proved require from.is_of(@mesh.grid), to.is_of(@mesh.grid)
 
   claim result.from == from.band and result.to == to.band
+  claim are_placed(@mesh.crossings, @mesh.grid)
   claim are_indexed(@mesh.crossings, @mesh.indexes)
   claim @mesh.has_gained(old @mesh, side_between(from, to), result)
 
@@ -304,13 +328,24 @@ fn Sweep.add_crossings(edit self, low: Corner, high: Corner) {
     low.band < high.band,
     are_indexed(@mesh.crossings, @mesh.indexes),
     is_unused(side, @mesh.indexes)
+  proved require are_placed(@mesh.crossings, @mesh.grid), identical(@mesh.grid.levels, @levels)
+  proved require low.is_of(@mesh.grid), high.is_of(@mesh.grid)
 
+  claim are_placed(@mesh.crossings, @mesh.grid)
   claim are_indexed(@mesh.crossings, @mesh.indexes)
   claim @mesh.has_gained(old @mesh, side, Edge { from: high.band, to: low.band, first })
 
   spacing.place(@levels.values[low.band..high.band], low.value, high.value, edit @positions)
   for i, position in @positions {
     invariant @mesh.crossings.size == first + i
+    invariant are_placed(@mesh.crossings, @mesh.grid)
+    invariant every crossing in @mesh.crossings {
+      if crossing.site.entry == side {
+        low.band <= crossing.site.level < low.band + i
+          and crossing.position == @positions[crossing.site.level - low.band]
+      }
+    }
+
     invariant are_indexed(@mesh.crossings, @mesh.indexes)
     invariant @mesh.has_gained(old @mesh, side, Edge { from: low.band + i, to: low.band, first })
 
@@ -318,8 +353,15 @@ fn Sweep.add_crossings(edit self, low: Corner, high: Corner) {
     spec site = Site { entry: side, level: low.band + i }
     prove side.has_point(point, spacing.steps - position)
     prove site.holds(point)
+    prove @mesh.grid.places(site, point, position)
+    prove every j in 0..i { @positions[j] < position }
     @mesh.indexes = proof_only(@mesh.indexes.with_entry(site, @mesh.crossings.size))
-    @mesh.crossings.push(Crossing { point, level: low.band + i, site: proof_only(site) })
+    @mesh.crossings.push(Crossing {
+      point,
+      level: low.band + i,
+      site: proof_only(site),
+      position: proof_only(position),
+    })
   }
 }
 

@@ -95,6 +95,25 @@ pub spec fn are_linked(
   every crossing in crossings { is_linked(crossing, cells, indexes) }
 }
 
+// Each crossing is where its samples put it, and those on one edge are strictly in order of level.
+pub spec fn are_placed(crossings: [Crossing], grid: Grid) -> Bool {
+  opaque
+
+  (every crossing in crossings {
+    grid.places(crossing.site, crossing.point, crossing.position)
+  })
+    and every a in crossings {
+      every b in crossings {
+        if a.site.entry == b.site.entry and a.site.level < b.site.level { a.position < b.position }
+      }
+    }
+}
+
+spec fn Corner.is_of(self, grid: Grid) -> Bool {
+  identical(grid.samples.get(Place { x: @x, y: @y }), some(@value))
+    and @band == grid.levels.band_of(@value)
+}
+
 // The side that runs from a sample to its neighbour.
 spec fn side_between(from: Corner, to: Corner) -> CellSide {
   if from.x < to.x {
@@ -214,8 +233,9 @@ proof fn corners_are_the_grids(lower: [Corner?], upper: [Corner?], place: Place,
 
   claim match known_corners(lower, upper, place.x) {
     none => grid.cell(place) is none
-    some(corners) =>
-      are_corners(corners, place) and grid.cell(place) == cell_of(corners, grid.levels)
+    some(corners) => are_corners(corners, place)
+      and grid.cell(place) == cell_of(corners, grid.levels)
+      and every corner in corners { corner.is_of(grid) }
   }
 }
 
@@ -255,6 +275,7 @@ pub spec fn Mesh.is_valid(self) -> Bool {
     and are_covered(@cells, @indexes)
     and are_linked(@crossings, @cells, @indexes)
     and is_rim_indexed(@rim, @rim_indexes, @cells)
+    and are_placed(@crossings, @grid)
     and (every place: Place { @cells.get(place)?.cell == @grid.cell(place) })
     and every side: CellSide {
       @rim_indexes.has(side) == (@cells.has(side.cell) and not @cells.has(side.across().cell))
@@ -262,7 +283,7 @@ pub spec fn Mesh.is_valid(self) -> Bool {
 }
 
 proof fn sweep_is_finished(mesh: Mesh, height: Int) {
-  require mesh.has_reached(Place { x: 0, y: height })
+  require mesh.has_reached(Place { x: 0, y: height }), are_placed(mesh.crossings, mesh.grid)
   require every place, _ in mesh.grid.samples { place.y < height }
 
   claim mesh.is_valid()

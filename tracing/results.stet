@@ -1,14 +1,14 @@
 // What a result has to be, in terms of the samples alone. The claims on `trace` and `lines` use it.
 
 import ./bands { have_each_ring_once }
-import ./mesh { Mesh, crossings_match_the_data, links_in, links_out }
+import ./mesh { Crossing, Mesh, are_placed, crossings_match_the_data, links_in, links_out }
 import ./paths { Paths, is_line_of }
 import ./rings { Rings }
 import ./shapes { Band, Line }
 import ./sites { Grid, Site }
 
-// Some lines, and for each the sites that it passes through.
-pub spec data Tracing { lines: List<Line>, routes: List<List<Site>> }
+// Some lines, and for each the sites that it passes through. `crossings` has each site's point.
+pub spec data Tracing { lines: List<Line>, routes: List<List<Site>>, crossings: List<Crossing> }
 
 // Whether these are all of a grid's contours, in any order.
 pub spec fn are_contours(lines: [Line], grid: Grid) -> Bool {
@@ -40,7 +40,8 @@ pub spec fn are_bands(bands: [Band], lines: [Line], grid: Grid) -> Bool {
 
 spec fn Tracing.is_of(self, grid: Grid) -> Bool {
   @routes.size == @lines.size
-    and (every i, route in @routes { is_contour(@lines[i], route, grid) })
+    and are_placed(@crossings, grid)
+    and (every i, route in @routes { is_contour(@lines[i], route, @crossings, grid) })
     // Each site that should be crossed is on a line, and no site is on two.
     and (every site: Site {
       if grid.is_crossed(site) {
@@ -54,7 +55,7 @@ spec fn Tracing.is_of(self, grid: Grid) -> Bool {
     }
 }
 
-spec fn is_contour(line: Line, route: [Site], grid: Grid) -> Bool {
+spec fn is_contour(line: Line, route: [Site], crossings: [Crossing], grid: Grid) -> Bool {
   opaque
 
   if route.size < 2 or line.points.size < route.size { return false }
@@ -73,6 +74,9 @@ spec fn is_contour(line: Line, route: [Site], grid: Grid) -> Bool {
       grid.is_crossed(site)
         and site.holds(line.points[k])
         and identical(grid.levels.values.get(site.level), some(line.level))
+        and any crossing in crossings {
+          crossing.site == site and identical(crossing.point, line.points[k])
+        }
     }
 }
 
@@ -82,7 +86,9 @@ pub proof fn paths_are_contours(paths: Paths, mesh: Mesh, lines: [Line]) {
   claim are_contours(lines, mesh.grid)
 
   routes = paths.routes.map(route => sites_of(route, mesh))
-  prove every i, route in routes { is_contour(paths.lines[i], route, mesh.grid) } by {
+  prove every i, route in routes {
+    is_contour(paths.lines[i], route, mesh.crossings, mesh.grid)
+  } by {
     line_is_a_contour(paths.lines[i], paths.routes[i], mesh)
   }
 
@@ -108,7 +114,7 @@ pub proof fn paths_are_contours(paths: Paths, mesh: Mesh, lines: [Line]) {
     }
   }
 
-  prove Tracing { lines: paths.lines, routes }.is_of(mesh.grid)
+  prove Tracing { lines: paths.lines, routes, crossings: mesh.crossings }.is_of(mesh.grid)
 }
 
 spec fn sites_of(route: [Size], mesh: Mesh) -> [Site] {
@@ -126,7 +132,7 @@ spec fn sites_of(route: [Size], mesh: Mesh) -> [Site] {
 proof fn line_is_a_contour(line: Line, route: [Size], mesh: Mesh) {
   require mesh.is_valid(), is_line_of(line, route, mesh)
 
-  claim is_contour(line, sites_of(route, mesh), mesh.grid)
+  claim is_contour(line, sites_of(route, mesh), mesh.crossings, mesh.grid)
 
   unfold is_line_of(line, route, mesh)
   passed = sites_of(route, mesh)

@@ -3,7 +3,7 @@
 import ./cell { Cell, Side, center_value }
 import ./levels { Levels }
 import ./shapes { Point }
-import ./spacing { steps }
+import ./spacing { is_near, steps }
 
 // A sample, or the cell that has it as its least corner.
 pub spec data Place { x: Int, y: Int }
@@ -112,6 +112,17 @@ pub spec fn Grid.is_crossed(self, site: Site) -> Bool {
     and @samples.get(cell.corner((side + 1) % 4)) is some(right)
     and level <= left
     and not (level <= right)
+}
+
+// Whether a point is `position` steps from the lower sample of a site's edge, and that's where
+// interpolation puts the site's level, give or take a step for each level that crosses the edge.
+pub spec fn Grid.places(self, site: Site, point: Point, position: Int) -> Bool {
+  CellSide { cell, side } = site.entry
+  site.entry.has_point(point, steps - position)
+    and @levels.values.get(site.level) is some(level)
+    and @samples.get(cell.corner(side)) is some(high)
+    and @samples.get(cell.corner((side + 1) % 4)) is some(low)
+    and is_near(position, level, low, high, @levels.band_of(high) - @levels.band_of(low))
 }
 
 // Whether a contour goes from one site across a known cell to another.

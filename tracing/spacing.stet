@@ -16,9 +16,7 @@ pub fn place(levels: [F64], low: F64, high: F64, edit positions: List<Int>) {
   claim are_apart(positions)
 
   // A crossing is moved by at most a step for each level, and not at all unless one has to be.
-  claim every i, level in levels {
-    (positions[i] - interpolate(level, low, high)).abs() <= levels.size
-  }
+  claim every i, level in levels { is_near(positions[i], level, low, high, levels.size) }
 
   claim if every i, level in levels {
     (if i == 0 { 0 } else { interpolate(levels[i - 1], low, high) })
@@ -103,6 +101,13 @@ fn spread(edit positions: [Int]) {
     previous = min(max(positions[i], previous + 1), last_with_room)
     positions[i] = previous
   }
+}
+
+pub spec fn is_near(position: Int, level: F64, low: F64, high: F64, slack: Int) -> Bool {
+  opaque
+
+  interpolate(level, low, high) returns _
+    and (position - interpolate(level, low, high)).abs() <= slack
 }
 
 pub spec fn are_apart(positions: [Int]) -> Bool {
