@@ -162,7 +162,6 @@ fn Sweep.add_row(edit self, y: Int, lower: [Corner?], upper: [Corner?]) {
   var last_right: Edge? = none
   for x in 0..lower.size {
     invariant @has_reached(Place { x, y }, last_right)
-    invariant are_placed(@mesh.crossings, @mesh.grid)
 
     proof corners_are_the_grids(lower, upper, Place { x, y }, grid)
     if known_corners(lower, upper, x) is some(corners) {
@@ -338,7 +337,6 @@ fn Sweep.add_crossings(edit self, low: Corner, high: Corner) {
   spacing.place(@levels.values[low.band..high.band], low.value, high.value, edit @positions)
   for i, position in @positions {
     invariant @mesh.crossings.size == first + i
-    invariant are_placed(@mesh.crossings, @mesh.grid)
     invariant every crossing in @mesh.crossings {
       if crossing.site.entry == side {
         low.band <= crossing.site.level < low.band + i
@@ -353,7 +351,6 @@ fn Sweep.add_crossings(edit self, low: Corner, high: Corner) {
     spec site = Site { entry: side, level: low.band + i }
     prove side.has_point(point, spacing.steps - position)
     prove site.holds(point)
-    prove @mesh.grid.places(site, point, position)
     prove every j in 0..i { @positions[j] < position }
     @mesh.indexes = proof_only(@mesh.indexes.with_entry(site, @mesh.crossings.size))
     @mesh.crossings.push(Crossing {

@@ -12,7 +12,6 @@ pub proof fn crossings_match_the_data(mesh: Mesh, site: Site) {
   }
 
   (ahead, behind) = (site.entry, site.entry.across())
-  prove mesh.cells.get(ahead.cell)?.cell == mesh.grid.cell(ahead.cell)
   sites.cells_show_crossings(mesh.grid, site)
   prove if edge_at(mesh.cells, ahead) is some(edge) {
     edge.is_indexed(ahead, mesh.indexes) and edge.has(ahead, site) == mesh.grid.is_crossed(site)
@@ -52,6 +51,8 @@ pub proof fn links_never_merge(mesh: Mesh, i: Size, j: Size) {
 
   links_out(mesh, i)
   links_out(mesh, j)
+
+  // Links follow the grid's contours, which never merge.
   if mesh.crossings[i].next is some(next) {
     sites.contours_never_merge(
       mesh.grid,

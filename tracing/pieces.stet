@@ -146,10 +146,7 @@ pub proof fn stretch_has_a_piece(pieces: Pieces, stretch: Stretch) {
     links_out(mesh, at)
     links_in(mesh, at)
     crossing_has_a_line(pieces, at)
-    if paths.line_indexes[at] is some(line) {
-      line_has_ends(pieces, line)
-      prove side.across().across() == side
-    }
+    if paths.line_indexes[at] is some(line) { line_has_ends(pieces, line) }
   }
 }
 

@@ -100,11 +100,8 @@ pub proof fn paths_are_contours(paths: Paths, mesh: Mesh, lines: [Line]) {
     crossings_match_the_data(mesh, site)
     if mesh.indexes.get(site) is some(at) and paths.line_indexes[at] is some(i) {
       prove i < routes.size and paths.routes[i].has(at)
-      prove routes[i].has(site)
     }
   }
-
-  prove every at, crossing in mesh.crossings { mesh.indexes.get(crossing.site) == at }
 
   prove every i, route in routes {
     every site in route {

@@ -97,6 +97,7 @@ proof fn ways_on(mesh: Mesh, index: Size) {
   claim (way_on(mesh, index, no_turn) is not none) == (has_left and not has_right)
   claim (way_on(mesh, index, right_turn) is not none) == has_right
 
+  // Whether a side is on the rim comes down to which of its two cells are known.
   rim_matches_the_data(mesh, side)
   rim_matches_the_data(mesh, ahead)
   rim_matches_the_data(mesh, side_from(end_corner(side), (side.side + right_turn) % 4))
@@ -151,7 +152,6 @@ pub proof fn loose_ends_are_on_the_rim(mesh: Mesh, at: Size) {
   site = mesh.crossings[at].site
   links_out(mesh, at)
   crossings_match_the_data(mesh, site)
-  rim_matches_the_data(mesh, entry.across())
   prove is_rim_indexed(mesh.rim, mesh.rim_indexes, mesh.cells)
     and are_covered(mesh.cells, mesh.indexes)
 }
