@@ -68,7 +68,8 @@ couldn't keep the points apart.
 - **Gaps.** A cell is traced only if all four corners are known. A line that doesn't close has both
   ends on the edge of those cells.
 - **A sample on a level** is above it. So a peak that's exactly on a level gets a tiny loop, and a
-  pit gets none.
+  pit gets none. That loop's area is 2^-55 of a cell, which the usual formula rounds to 0 unless you
+  first subtract one of its points from the rest.
 - **Saddles.** The high corners are joined if the mean of the four is at or above the level. The
   mean is rounded, as F64 sums are, so a saddle whose exact mean is within rounding of a level can
   go either way. Lines and bands still agree, since every level uses the same rounded mean.
@@ -94,22 +95,24 @@ exact statements.
 - **Lines are where the data says.** A level's lines have one point between each two neighbouring
   samples of a known cell that are on opposite sides of it, and no other points. Each such point is
   on exactly one line, once, apart from a loop's repeat of its first.
+- **Points are interpolated.** Those on an edge are strictly between its two samples, and strictly
+  in order of level. Each is at most 2^-28 for each of those levels from where interpolation
+  puts it.
 - **Lines are whole.** Each goes from side to side of known cells, with higher ground on its left.
-  It closes, or has both ends on the edge of the known data.
+  It closes, or has both ends on the edge of the known data. Lines come in order of level.
 - **Bands share their lines' points.** Each line is in the rings of the band above it once, and in
   those of the band below it once, in reverse. The rings have no other points but the samples along
   the edge of the known data, each in its own band. Every ring closes, and there's a band between
   each two levels.
-- **The limits** are the ones given above. A bad size, a level that isn't finite or too many levels
-  is always refused, and good ones are never refused for those reasons.
+- **Only bad input is refused.** A call fails if, and only if, it's beyond the limits above, a level
+  or a sample isn't finite, or `sample` itself fails.
 
 These hold of one edge or one cell.
 
-- The crossings on an edge get positions that are strictly between its two samples, and strictly in
-  order of level. Each is at most 2^-28 for each of those levels from where interpolation puts it,
-  and none is moved unless one would be on a sample or on another.
+- No point on an edge is moved aside unless one would be on a sample or on another.
 - Interpolation gives the nearest 2^-28 to `(level - low) / (high - low)`, as F64s work that out,
   unless `high - low` overflows.
+- A saddle's high corners are joined just if its rounded mean is at or above the level.
 - The ends of two segments in a cell never alternate around it, at one level or two, even in a
   saddle. That's the condition for straight segments not to cross.
 
@@ -117,10 +120,13 @@ Where the proofs stop:
 
 - They're about calls that return. They don't rule out a panic or an endless loop.
 - "The data" is what `sample` returns, if it has no effects. If it has, such as reading a file, the
-  result is only proved right for some grid, and it's tested that this is the one it gave.
-- A point is proved to be a whole number of steps strictly inside its edge, divided by 2^28. That
-  the division is exact, and that the number is the position worked out for it, are only tested.
-- The claims use the code's own rule for which way a saddle goes, so that rule is only tested.
+  result is only proved right for some grid. That this is the one it gave, and which samples are
+  refused, are then only tested.
+- A point is proved to be the right whole number of steps, divided by 2^28. That the division is
+  exact is only tested.
+- Working out a saddle's mean is only tested.
+- Stet proves them for the `sample` functions that it sees here. To have one proved for yours, put a
+  claim on your function that makes the call.
 
 ## What's checked on every call
 
@@ -132,8 +138,7 @@ rests on that check. Indexes and arithmetic that aren't proved are checked too.
 - That lines never meet, across a whole result.
 - That a ring joins its pieces in the right order, so that polygons are valid and tile the known
   cells, and that each hole is in the polygon directly around it.
-- That lines come in order of level, that each sample is asked for once, that one which isn't finite
-  is refused, and what each refusal says.
+- That each sample is asked for once, what each refusal says, and `is_closed()`.
 - Time.
 
 | Where | What it does |
