@@ -51,6 +51,11 @@ pub fn Edge.crossing(self, level: Int) -> Size { @first + level - min(@from, @to
 
 pub fn Edge.crossing_count(self) -> Size { (@to - @from).abs() }
 
+// Returns the level that's met i-th on the way along the edge.
+pub fn Edge.level_met(self, i: Size) -> Int {
+  if @from < @to { @from + i } else { @from - 1 - i }
+}
+
 fn Edge.reversed(self) -> Edge { Edge { from: @to, to: @from, first: @first } }
 
 type Sweep {

@@ -167,8 +167,7 @@ pub fn Rings.pieces_at(self, edge: Edge, i: Size) -> (Piece, Piece) {
   claim result.1 == @pieces().side_beyond(edge, i) and result.0 == @pieces().other_side(result.1)
 
   is_uphill = edge.from < edge.to
-  level = if is_uphill { edge.from + i } else { edge.from - 1 - i }
-  below = @mesh.rim.size + 2 * @paths.line_of(edge.crossing(level))
+  below = @mesh.rim.size + 2 * @paths.line_of(edge.crossing(edge.level_met(i)))
   if is_uphill { (below, below + 1) } else { (below + 1, below) }
 }
 
