@@ -3,6 +3,7 @@
 
 pub module
 
+import ./thinning/thin
 import ./tracing/bands
 import ./tracing/levels { Levels }
 import ./tracing/mesh { Mesh }
@@ -42,6 +43,23 @@ Problem is Shown {
       :level_not_finite(index) => "the level at index {index} isn't finite"
       :sample_not_finite(x, y) =>
         "the sample at ({x}, {y}) isn't finite; return none if it's missing"
+    }
+  }
+}
+
+// How much detail to leave out. With the defaults, none is.
+pub data Thinning {
+  // A loop goes if it encloses fewer cells than this, unless it surrounds a gap.
+  least_area: F64 = 0.0,
+}
+
+// These aren't cases of Problem, so that callers who don't thin needn't handle them.
+pub type ThinningProblem = bad_least_area
+
+ThinningProblem is Shown {
+  fn text(self) -> Text {
+    match self {
+      :bad_least_area => "the least area has to be finite, and 0 or more"
     }
   }
 }
@@ -88,7 +106,7 @@ pub fn trace<E>(
   sorted = checked_levels(levels)
   mesh = checked_mesh(width, height, sorted, sample)
   paths = Paths.new(mesh, sorted)
-  filled = bands.fill(mesh, paths, sorted)
+  filled = bands.fill(mesh, paths, sorted, paths.lines)
   Contours { lines: lines_by_level(paths, proof_only(mesh)), bands: filled }
 }
 
@@ -130,6 +148,46 @@ pub fn lines<E>(
   lines_by_level(Paths.new(mesh, sorted), proof_only(mesh))
 }
 
+// Does what `trace` does, and then leaves out the detail that a map can't show. The lines still
+// never meet, and the bands are bounded by exactly those lines.
+pub fn trace_thinned<E>(
+  width: Int,
+  height: Int,
+  levels: [F64],
+  thinning: Thinning,
+  sample: fn(Int, Int) -> F64? fails E,
+) -> Contours fails ThinningProblem | Problem | E {
+  check_thinning(thinning)
+  sorted = checked_levels(levels)
+  mesh = checked_mesh(width, height, sorted, sample)
+  paths = Paths.new(mesh, sorted)
+  thinned = thin.lines(mesh, paths, thinning.least_area)
+  filled = bands.fill(mesh, paths, sorted, thinned)
+  Contours { lines: remaining_by_level(thinned), bands: filled }
+}
+
+// Returns the same lines as `trace_thinned`, and saves the time and memory that the bands take.
+pub fn lines_thinned<E>(
+  width: Int,
+  height: Int,
+  levels: [F64],
+  thinning: Thinning,
+  sample: fn(Int, Int) -> F64? fails E,
+) -> List<Line> fails ThinningProblem | Problem | E {
+  check_thinning(thinning)
+  sorted = checked_levels(levels)
+  mesh = checked_mesh(width, height, sorted, sample)
+  paths = Paths.new(mesh, sorted)
+  remaining_by_level(thin.lines(mesh, paths, thinning.least_area))
+}
+
+fn remaining_by_level(take thinned: List<Line>) -> List<Line> {
+  var remaining = thinned
+  remaining.retain(line => not line.points.is_empty())
+  remaining.sort_by(line => line.level)
+  remaining
+}
+
 fn lines_by_level(take paths: Paths, mesh: ProofOnly<Mesh>) -> List<Line> {
   proved require mesh.is_valid(), paths.is_valid(mesh)
 
@@ -158,6 +216,10 @@ spec fn are_usable<E>(width: Int, height: Int, sample: fn(Int, Int) -> F64? fail
       }
     }
   }
+}
+
+fn check_thinning(thinning: Thinning) fails ThinningProblem {
+  if not (0.0 <= thinning.least_area < F64.infinity()) { fail :bad_least_area }
 }
 
 fn checked_levels(levels: [F64]) -> Levels fails Problem {

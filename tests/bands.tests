@@ -1,7 +1,7 @@
 import contours { Band }
 import ./grids { Grid, path_text }
 
-fn hole_counts(bands: [Band]) -> List<List<Int>> {
+pub fn hole_counts(bands: [Band]) -> List<List<Int>> {
   bands.map(band => band.polygons.map(polygon => polygon.holes.size))
 }
 

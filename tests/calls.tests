@@ -1,8 +1,8 @@
-// What `trace` and `lines` both owe their caller: how they ask for samples, and what they refuse.
+// What the calls all owe their caller: how they ask for samples, and what they refuse.
 
-import contours { Line, Problem }
+import contours { Line, Problem, Thinning, ThinningProblem }
 
-type Call = trace | lines
+type Call = trace | lines | trace_thinned | lines_thinned
 
 fn Call.run<E>(
   self,
@@ -10,10 +10,13 @@ fn Call.run<E>(
   height: Int,
   levels: [F64],
   sample: fn(Int, Int) -> F64? fails E,
-) -> List<Line> fails Problem | E {
+  thinning: Thinning = Thinning { least_area: 1.0 },
+) -> List<Line> fails ThinningProblem | Problem | E {
   match self {
     :trace => contours.trace(width, height, levels, sample).lines
     :lines => contours.lines(width, height, levels, sample)
+    :trace_thinned => contours.trace_thinned(width, height, levels, thinning, sample).lines
+    :lines_thinned => contours.lines_thinned(width, height, levels, thinning, sample)
   }
 }
 
@@ -39,6 +42,12 @@ test "a side that's negative or too long is refused before any sample is asked f
 }
 
 fn no_sample(_x: Int, _y: Int) -> F64? { panic("a sample was asked for") }
+
+test "a bad thinning is refused before any sample is asked for" {
+  bad = each(-1.0, -5e-324, F64.nan(), F64.infinity(), -F64.infinity())
+  call = each(Call.trace_thinned, Call.lines_thinned)
+  expect call.run(2, 2, [], no_sample, Thinning { least_area: bad }) fails :bad_least_area
+}
 
 test "a level that isn't finite is refused" {
   bad = each(F64.nan(), F64.infinity(), -F64.infinity())
@@ -73,4 +82,5 @@ test "a refusal says what was wrong" {
     == "the grid is -1 by 2, but each side has to be from 0 to 33554432"
   expect "{Problem.too_many_levels}" == "there are more than 268435455 levels"
   expect "{Problem.level_not_finite(3)}" == "the level at index 3 isn't finite"
+  expect "{ThinningProblem.bad_least_area}" == "the least area has to be finite, and 0 or more"
 }

@@ -1,6 +1,6 @@
 // Grids for the tests to trace.
 
-import contours { Contours, Line, Point }
+import contours { Contours, Line, Point, Thinning }
 import random
 
 pub data Grid { width: Size, height: Size, samples: List<F64?> }
@@ -33,6 +33,10 @@ pub fn Grid.lines(self, levels: [F64]) -> List<Line> {
 
 pub fn Grid.trace(self, levels: [F64]) -> Contours {
   contours.trace(@width, @height, levels, (x, y) => @at(x, y))
+}
+
+pub fn Grid.thinned(self, levels: [F64], thinning: Thinning) -> Contours {
+  contours.trace_thinned(@width, @height, levels, thinning, (x, y) => @at(x, y))
 }
 
 pub fn path_text(points: [Point]) -> Text { points.map(point => "{point.x},{point.y}").join(" ") }

@@ -7,26 +7,28 @@ import ./mesh { Mesh }
 import ./paths { Paths }
 import ./pieces { Pieces }
 import ./rings { Piece, Rings }
-import ./shapes { Band, Point, Polygon }
+import ./shapes { Band, Line, Point, Polygon }
 
-pub fn fill(mesh: Mesh, paths: Paths, levels: Levels) -> List<Band> {
+// `lines` has the points to draw each path with. A loop that has none is left out, and then
+// whatever is inside it has to have none too.
+pub fn fill(mesh: Mesh, paths: Paths, levels: Levels, lines: [Line]) -> List<Band> {
   proved require mesh.is_valid(), paths.is_valid(mesh), identical(mesh.grid.levels, levels)
 
   claim any rings: Rings {
     rings.is_valid()
       and identical(rings.pieces(), Pieces { mesh, paths })
-      and have_each_ring_once(result, rings)
+      and have_each_ring_once(result, rings, lines)
   }
 
   rings = Rings.new(mesh, paths)
-  group(rings, find_outlines(mesh, rings), levels)
+  group(rings, find_outlines(mesh, rings), levels, lines)
 }
 
-fn group(rings: Rings, outlines: [Size], levels: Levels) -> List<Band> {
+fn group(rings: Rings, outlines: [Size], levels: Levels, lines: [Line]) -> List<Band> {
   proved require rings.is_valid(), rings.pieces().is_valid(), outlines.size == rings.starts.size
   proved require identical(rings.pieces().mesh.grid.levels, levels)
 
-  claim have_each_ring_once(result, rings)
+  claim have_each_ring_once(result, rings, lines)
 
   var bands = List.filled_by(levels.values.size + 1, band => {
     Band { lower: levels.values.get(band - 1), upper: levels.values.get(band), polygons: [] }
@@ -36,18 +38,22 @@ fn group(rings: Rings, outlines: [Size], levels: Levels) -> List<Band> {
   var polygon_indexes = List<Size?>.filled(outlines.size, none)
   spec var layout = Layout { spots: SpecMap<Size, Spot>(), rings: SpecMap<Spot, Size>() }
   for ring, outline in outlines {
-    invariant are_between_levels(bands, levels) and layout.is_of(bands, rings)
+    invariant are_between_levels(bands, levels) and layout.is_of(bands, rings, lines)
     invariant polygon_indexes.size == outlines.size
     invariant every other, index in polygon_indexes {
       match index {
-        none =>
-          layout.spots.has(other) == (other < ring) and (other >= ring or outlines[other] != other)
+        none => layout.spots.has(other) == (other < ring and not rings.lacks_points(other, lines))
+          and (other >= ring or outlines[other] != other or rings.lacks_points(other, lines))
         some(polygon) => outlines[other] == other
+          and not rings.lacks_points(other, lines)
           and layout.spots.get(other) is some(spot)
           and spot.polygon == polygon
           and spot.ring == 0
       }
     }
+
+    if rings.is_lost(ring, lines) { continue }
+    if rings.is_lost(outline, lines) { panic("a hole is lost with its outline") }
 
     band = rings.band(ring, levels)
     if ring != outline and (outlines[outline] != outline or rings.band(outline, levels) != band) {
@@ -56,11 +62,11 @@ fn group(rings: Rings, outlines: [Size], levels: Levels) -> List<Band> {
 
     index = polygon_indexes[outline] else bands[band].polygons.size
     if index == bands[band].polygons.size {
-      bands[band].polygons.push(Polygon { outline: rings.points(outline), holes: [] })
+      bands[band].polygons.push(Polygon { outline: rings.points(outline, lines), holes: [] })
       spec layout = layout.with_ring(outline, Spot { band, polygon: index, ring: 0 })
     }
 
-    prove layout.is_of(bands, rings)
+    prove layout.is_of(bands, rings, lines)
     polygon_indexes[outline] = index
     if ring != outline {
       spec layout = layout.with_ring(ring, Spot {
@@ -69,7 +75,7 @@ fn group(rings: Rings, outlines: [Size], levels: Levels) -> List<Band> {
         ring: bands[band].polygons[index].holes.size + 1,
       })
 
-      bands[band].polygons[index].holes.push(rings.points(ring))
+      bands[band].polygons[index].holes.push(rings.points(ring, lines))
     }
   }
 

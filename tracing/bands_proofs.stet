@@ -18,12 +18,12 @@ spec fn Layout.with_ring(self, ring: Size, spot: Spot) -> Layout {
 }
 
 // Whether the polygons have just the rings in this layout, each once and in its own band.
-pub spec fn Layout.is_of(self, bands: [Band], rings: Rings) -> Bool {
+pub spec fn Layout.is_of(self, bands: [Band], rings: Rings, lines: [Line]) -> Bool {
   (every ring, spot in @spots {
     @rings.get(spot) == ring
       and rings.is_in_band(ring, spot.band)
       and ring_at(bands, spot) is some(points)
-      and rings.has_points(ring, points)
+      and rings.has_points(ring, lines, points)
   })
     and every spot: Spot {
       if ring_at(bands, spot) is not none {
@@ -41,11 +41,13 @@ pub spec fn are_between_levels(bands: [Band], levels: Levels) -> Bool {
 }
 
 // Whether there's a band between each two levels, and the polygons have every ring once, and
-// nothing else.
-pub spec fn have_each_ring_once(bands: [Band], rings: Rings) -> Bool {
+// nothing else. Only the sides of a line with no points are left out.
+pub spec fn have_each_ring_once(bands: [Band], rings: Rings, lines: [Line]) -> Bool {
   opaque
 
   are_between_levels(bands, rings.pieces().mesh.grid.levels) and any layout: Layout {
-    layout.is_of(bands, rings) and every ring in 0..rings.starts.size { layout.spots.has(ring) }
+    layout.is_of(bands, rings, lines) and every ring in 0..rings.starts.size {
+      layout.spots.has(ring) != rings.lacks_points(ring, lines)
+    }
   }
 }

@@ -3,7 +3,7 @@
 import ./mesh { Edge, Mesh, crossings_match_the_data, links_in, links_out }
 import ./paths { Paths, is_line_of }
 import ./rim { next_edge }
-import ./shapes { Point }
+import ./shapes { Line, Point }
 import ./sites { Site }
 
 pub spec data Pieces { mesh: Mesh, paths: Paths }
@@ -92,15 +92,15 @@ pub spec fn Pieces.level_of(self, line: Int) -> Int {
 }
 
 // A piece is the start of a rim edge, a line for the band above it, or its reverse for the one
-// below.
-pub spec fn Pieces.points_of(self, piece: Int) -> [Point] {
+// below. `lines` has the points that each path is drawn with.
+pub spec fn Pieces.points_of(self, piece: Int, lines: [Line]) -> [Point] {
   if @mesh.rim.get(piece) is some(found) { return [Point { x: F64(found.x), y: F64(found.y) }] }
-  line = @paths.lines.get((piece - @mesh.rim.size) / 2) else return []
+  line = lines.get((piece - @mesh.rim.size) / 2) else return []
   if (piece - @mesh.rim.size) % 2 == 1 { line.points } else { line.points.reversed() }
 }
 
-pub spec fn Pieces.points_along(self, chain: [Size]) -> [Point] {
-  chain.flat_map(piece => @points_of(piece))
+pub spec fn Pieces.points_along(self, chain: [Size], lines: [Line]) -> [Point] {
+  chain.flat_map(piece => @points_of(piece, lines))
 }
 
 pub proof fn line_is_at_its_level(pieces: Pieces, line: Size) {

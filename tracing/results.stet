@@ -34,7 +34,7 @@ pub spec fn are_bands(bands: [Band], lines: [Line], grid: Grid) -> Bool {
       and identical(pieces.mesh.grid, grid)
       and is_permutation(lines, pieces.paths.lines)
       and rings.is_valid()
-      and have_each_ring_once(bands, rings)
+      and have_each_ring_once(bands, rings, pieces.paths.lines)
   }
 }
 

@@ -17,7 +17,7 @@ import ./rim {
   facing_edge, is_pinch, left_turn, no_turn, pinches_come_in_pairs, right_turn, side_from, way_on,
   ways_on_keep_the_band,
 }
-import ./shapes { Point }
+import ./shapes { Line, Point }
 import ./sites { Place }
 
 // Pieces are numbered with the rim's first, and then the lower and upper side of each line.
@@ -260,11 +260,21 @@ pub fn Rings.band(self, ring: Size, levels: Levels) -> Size {
   }
 }
 
-// The first point is repeated at the end.
-pub fn Rings.points(self, ring: Size) -> List<Point> {
+// Whether a ring is a side of a loop that has no points in `lines`.
+pub fn Rings.is_lost(self, ring: Size, lines: [Line]) -> Bool {
+  claim result == @lacks_points(ring, lines)
+
+  match @part(@starts[ring]) {
+    :rim(_) => false
+    :below(line) | :above(line) => lines[line].points.is_empty()
+  }
+}
+
+// `lines` has the points to draw each path with. The first point is repeated at the end.
+pub fn Rings.points(self, ring: Size, lines: [Line]) -> List<Point> {
   proved require @is_valid()
 
-  claim @has_points(ring, result)
+  claim @has_points(ring, lines, result)
 
   var points = List<Point>(), piece = @starts[ring]
   prove ring < @cycles.size and is_cycle(@cycles[ring], @starts[ring], @next)
@@ -272,20 +282,20 @@ pub fn Rings.points(self, ring: Size) -> List<Point> {
   spec var done = 0
   loop {
     invariant 0 <= done < cycle.size and piece == cycle[done]
-    invariant identical(points, @pieces().points_along(cycle[..done]))
+    invariant identical(points, @pieces().points_along(cycle[..done], lines))
 
     match @part(piece) {
       :rim(index) => points.push(Point { x: F64(@mesh.rim[index].x), y: F64(@mesh.rim[index].y) })
-      :above(line) => points.extend(@paths.lines[line].points)
+      :above(line) => points.extend(lines[line].points)
       :below(line) => {
         start = points.size
-        points.extend(@paths.lines[line].points)
+        points.extend(lines[line].points)
         points[start..].reverse()
       }
     }
 
     spec done += 1
-    prove identical(points, @pieces().points_along(cycle[..done]))
+    prove identical(points, @pieces().points_along(cycle[..done], lines))
     piece = @next[piece]
     if piece == @starts[ring] { break }
   }

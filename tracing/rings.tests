@@ -6,7 +6,7 @@ fn rings_of(rows: [Str], given: [F64]) -> List<Text> {
   paths = Paths.new(mesh, levels)
   rings = Rings.new(mesh, paths)
   List.filled_by(rings.starts.size, ring => {
-    points = rings.points(ring).map(point => "{point.x},{point.y}")
+    points = rings.points(ring, paths.lines).map(point => "{point.x},{point.y}")
     "{rings.band(ring, levels)}: {points.join(" ")}"
   })
 }

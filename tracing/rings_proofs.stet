@@ -192,11 +192,18 @@ pub spec fn Rings.is_in_band(self, ring: Int, band: Int) -> Bool {
   @cycles.get(ring) is some(cycle) and cycle.size > 0 and @pieces().band(cycle[0]) == band
 }
 
+pub spec fn Rings.lacks_points(self, ring: Int, lines: [Line]) -> Bool {
+  @starts.get(ring) is some(piece)
+    and piece >= @mesh.rim.size
+    and lines.get((piece - @mesh.rim.size) / 2) is some(line)
+    and line.points.is_empty()
+}
+
 // Whether these are the points of a ring's pieces, with the first repeated if it has to be.
-pub spec fn Rings.has_points(self, ring: Int, points: [Point]) -> Bool {
+pub spec fn Rings.has_points(self, ring: Int, lines: [Line], points: [Point]) -> Bool {
   opaque
 
-  joined = @pieces().points_along(@cycles.get(ring) else [])
+  joined = @pieces().points_along(@cycles.get(ring) else [], lines)
   if joined.last() == joined.first() {
     identical(points, joined)
   } else {
