@@ -19,6 +19,61 @@ pub fn Vector.minus(self, other: Vector) -> Vector { Vector { x: @x - other.x, y
 // This is positive if the other points to the left of this one.
 pub fn Vector.cross(self, other: Vector) -> i128 { i128(@x) * other.y - i128(@y) * other.x }
 
+pub fn Vector.dot(self, other: Vector) -> i128 { i128(@x) * other.x + i128(@y) * other.y }
+
+// How far some points stray from a segment.
+pub data Reach {
+  length_squared: i128,
+
+  // Of the points that are alongside the segment, the greatest distance times the segment's length.
+  aside: i128,
+
+  // Of the others, the greatest square of the distance to the nearer end.
+  beyond: i128,
+
+  // The index of the point that's farthest, give or take rounding.
+  farthest: Size,
+}
+
+pub fn Reach.of(points: [Point], from: Point, to: Point) -> Reach {
+  start = Vector.of(from)
+  way = Vector.of(to).minus(start)
+  length_squared = way.dot(way)
+  var aside: i128 = 0, beyond: i128 = 0, aside_at: Size = 0, beyond_at: Size = 0
+  for i, point in points {
+    offset = Vector.of(point).minus(start)
+    along = way.dot(offset)
+    if 0 < along < length_squared {
+      across = way.cross(offset).abs()
+      if across > aside { (aside, aside_at) = (across, i) }
+    } else {
+      past = if along <= 0 { offset } else { offset.minus(way) }
+      if past.dot(past) > beyond { (beyond, beyond_at) = (past.dot(past), i) }
+    }
+  }
+
+  is_aside = F64(aside) * F64(aside) > F64(beyond) * F64(length_squared)
+  Reach { length_squared, aside, beyond, farthest: if is_aside { aside_at } else { beyond_at } }
+}
+
+// The tolerance is in cell widths.
+pub fn Reach.is_within(self, tolerance: F64) -> Bool {
+  is_root_within(@aside, @aside, @length_squared, tolerance)
+    and is_root_within(@beyond, 1, 1, tolerance)
+}
+
+// Whether a distance of sqrt(a * b / divisor) steps is at most the tolerance. F64s settle all but
+// the near ties, with a margin that's a thousand times what they can be off by.
+fn is_root_within(a: i128, b: i128, divisor: i128, tolerance: F64) -> Bool {
+  if a == 0 { return true }
+  limit = tolerance * F64(steps)
+  (found, allowed) = (F64(a) * F64(b), limit * limit * F64(divisor))
+  if (found - allowed).abs() > found * 1e-12 { return found < allowed }
+
+  (digits, exponent) = parts_of(limit)
+  compare(to_big(a).mul(to_big(b)), digits.mul(digits).mul(to_big(divisor)), 2 * exponent) <= 0
+}
+
 // Whether a loop encloses less than some number of cells.
 pub fn encloses_less(points: [Point], cells: F64) -> Bool {
   var sum: i128 = 0
