@@ -1,0 +1,163 @@
+// Says whether a stretch of a line can be replaced by one straight segment, a shortcut.
+//
+// The stretch and its shortcut enclose an area. Nothing crosses the stretch, so whatever would meet
+// the shortcut, or change sides, has a point in that area or on the shortcut.
+//
+// There's no need to search for such a point. Every point of a line or of the rim is on a row or a
+// column of samples, and an unthinned stretch crosses those only at its own points. So each row and
+// column keeps its points in order. The area is empty just if its outline passes an even number of
+// times between each two neighbours there that aren't its own. To check that takes a step for each
+// point of the stretch, however large the area is, and however many lines are near.
+
+import ../tracing/mesh { RimEdge }
+import ../tracing/shapes { Line }
+import ../tracing/spacing { steps }
+import ./exact { Vector }
+
+// Each line's posts are together and in order, from its index in `starts`. The rim's come last.
+pub type Obstacles { posts: List<Post>, starts: List<Size> }
+
+// A point, and its neighbours on its row or column. Both of those begin and end at the rim. Once a
+// post is dropped, following `before` still leads to the nearest that's kept.
+data Post { at: Vector, before: Size = 0, after: Size = 0, is_kept: Bool = true }
+
+// The posts at the two ends of part of a line.
+pub data Stretch { first: Size, last: Size }
+
+fn Stretch.passes(self, post: Size) -> Bool { @first < post < @last }
+
+pub fn Obstacles.new(lines: [Line], rim: [RimEdge]) -> Obstacles {
+  var rows = List.filled(rim.map(edge => edge.y + 1).max() else 0, List<Entry>())
+  var columns = List.filled(rim.map(edge => edge.x + 1).max() else 0, List<Entry>())
+  var posts = List<Post>(), starts = List<Size>()
+  posts.reserve(lines.sum(line => line.points.size) + 2 * rim.size)
+  for line in lines {
+    starts.push(posts.size)
+    for i, point in line.points {
+      (at, post) = (Vector.of(point), posts.size)
+      posts.push(Post { at })
+      if i == line.points.size - 1 and line.is_closed() { break }
+      if at.y % steps == 0 {
+        rows[at.y / steps].push(Entry { along: at.x, post })
+      } else {
+        columns[at.x / steps].push(Entry { along: at.y, post })
+      }
+    }
+  }
+
+  for edge in rim {
+    at = Vector { x: edge.x * steps, y: edge.y * steps }
+    rows[edge.y].push(Entry { along: at.x, post: posts.size })
+    columns[edge.x].push(Entry { along: at.y, post: posts.size + 1 })
+    posts.grow_by(2, Post { at })
+  }
+
+  var obstacles = Obstacles { posts, starts }
+  for edit row in rows { obstacles.link_in_order(edit row) }
+  for edit column in columns { obstacles.link_in_order(edit column) }
+  obstacles
+}
+
+data Entry { along: Int, post: Size }
+
+fn Obstacles.link_in_order(edit self, edit entries: [Entry]) {
+  entries.sort_by_int(entry => entry.along)
+  for i in 1..entries.size { @link(entries[i - 1].post, entries[i].post) }
+}
+
+fn Obstacles.link(edit self, before: Size, after: Size) {
+  @posts[before].after = after
+  @posts[after].before = before
+}
+
+// `from` and `to` are indexes into the line's unthinned points.
+pub fn Obstacles.stretch(self, line: Size, from: Size, to: Size) -> Stretch {
+  Stretch { first: @starts[line] + from, last: @starts[line] + to }
+}
+
+// A shortcut stays blocked at least until one of these two posts is dropped.
+pub type Outcome = taken | blocked([Size; 2])
+
+// Drops the points between a stretch's ends, unless something is in the way. The ends have to be
+// different points, and a loop has to keep a third.
+pub fn Obstacles.try_shortcut(edit self, stretch: Stretch) -> Outcome {
+  // The check needs every point of the stretch, so any that were dropped come back for it. Nothing
+  // has changed sides since, so the answer holds for the thinned stretch too.
+  var restored = List<Size>()
+  for post in stretch.first + 1..stretch.last {
+    if @posts[post].is_kept { continue }
+    @restore(post)
+    restored.push(post)
+  }
+
+  if (@find_enclosed(stretch) else @find_along(stretch)) is some(posts) {
+    for post in reverse restored { @drop_post(post) }
+    return :blocked(posts)
+  }
+
+  for post in stretch.first + 1..stretch.last { @drop_post(post) }
+  :taken
+}
+
+// Returns two neighbours that the stretch and its shortcut pass between an odd number of times.
+// Where it's the shortcut that makes it odd, there's another such pair on that row or column.
+fn Obstacles.find_enclosed(self, stretch: Stretch) -> [Size; 2]? {
+  ends = [@posts[stretch.first].at, @posts[stretch.last].at]
+  for post in stretch.first + 1..stretch.last {
+    before = @posts[post].before
+    if stretch.passes(before) { continue }
+
+    var after = @posts[post].after, is_odd = true
+    while stretch.passes(after) { (after, is_odd) = (@posts[after].after, not is_odd) }
+    if is_odd and not goes_between(ends, [@posts[before].at, @posts[after].at]) {
+      return [before, after]
+    }
+  }
+
+  none
+}
+
+// Whether a shortcut goes strictly between two points, or ends at one.
+fn goes_between(ends: [Vector; 2], pair: [Vector; 2]) -> Bool {
+  ends.has(pair[0]) or ends.has(pair[1]) or (separates(ends, pair) and separates(pair, ends))
+}
+
+// Whether two points are on opposite sides of the straight line through two others.
+fn separates(line: [Vector; 2], pair: [Vector; 2]) -> Bool {
+  way = line[1].minus(line[0])
+  (a, b) = (way.cross(pair[0].minus(line[0])), way.cross(pair[1].minus(line[0])))
+  a < 0 < b or b < 0 < a
+}
+
+// If the shortcut runs along a row or a column, returns another post that's on it, twice.
+fn Obstacles.find_along(self, stretch: Stretch) -> [Size; 2]? {
+  (from, to) = (@posts[stretch.first].at, @posts[stretch.last].at)
+  is_along = if from.y % steps == 0 { from.y == to.y } else { from.x == to.x }
+  if not is_along { return none }
+
+  var post = stretch.first
+  loop {
+    post = if from.x + from.y < to.x + to.y { @posts[post].after } else { @posts[post].before }
+    if @posts[post].at == to { return none }
+    if not stretch.passes(post) { return [post, post] }
+  }
+}
+
+fn Obstacles.drop_post(edit self, post: Size) {
+  @link(@posts[post].before, @posts[post].after)
+  @posts[post].is_kept = false
+}
+
+// This may put posts of one stretch out of order with each other, but never with another's.
+fn Obstacles.restore(edit self, post: Size) {
+  var before = @posts[post].before
+  while not @posts[before].is_kept { before = @posts[before].before }
+
+  // Those on the way now lead straight there, so that no later search walks it again.
+  var passed = post
+  while passed != before { passed = replace(edit @posts[passed].before, before) }
+
+  @link(post, @posts[before].after)
+  @link(before, post)
+  @posts[post].is_kept = true
+}
