@@ -49,16 +49,20 @@ Problem is Shown {
 
 // How much detail to leave out. With the defaults, none is.
 pub data Thinning {
+  // How far a line may stray from a point that it drops, in cell widths. At 0, it drops none.
+  tolerance: F64 = 0.0,
+
   // A loop goes if it encloses fewer cells than this, unless it surrounds a gap.
   least_area: F64 = 0.0,
 }
 
 // These aren't cases of Problem, so that callers who don't thin needn't handle them.
-pub type ThinningProblem = bad_least_area
+pub type ThinningProblem = bad_tolerance | bad_least_area
 
 ThinningProblem is Shown {
   fn text(self) -> Text {
     match self {
+      :bad_tolerance => "the tolerance has to be finite, and 0 or more"
       :bad_least_area => "the least area has to be finite, and 0 or more"
     }
   }
@@ -161,7 +165,7 @@ pub fn trace_thinned<E>(
   sorted = checked_levels(levels)
   mesh = checked_mesh(width, height, sorted, sample)
   paths = Paths.new(mesh, sorted)
-  thinned = thin.lines(mesh, paths, thinning.least_area)
+  thinned = thin.lines(mesh, paths, thinning.tolerance, thinning.least_area)
   filled = bands.fill(mesh, paths, sorted, thinned)
   Contours { lines: remaining_by_level(thinned), bands: filled }
 }
@@ -178,7 +182,7 @@ pub fn lines_thinned<E>(
   sorted = checked_levels(levels)
   mesh = checked_mesh(width, height, sorted, sample)
   paths = Paths.new(mesh, sorted)
-  remaining_by_level(thin.lines(mesh, paths, thinning.least_area))
+  remaining_by_level(thin.lines(mesh, paths, thinning.tolerance, thinning.least_area))
 }
 
 fn remaining_by_level(take thinned: List<Line>) -> List<Line> {
@@ -219,6 +223,7 @@ spec fn are_usable<E>(width: Int, height: Int, sample: fn(Int, Int) -> F64? fail
 }
 
 fn check_thinning(thinning: Thinning) fails ThinningProblem {
+  if not (0.0 <= thinning.tolerance < F64.infinity()) { fail :bad_tolerance }
   if not (0.0 <= thinning.least_area < F64.infinity()) { fail :bad_least_area }
 }
 

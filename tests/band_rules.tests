@@ -19,15 +19,15 @@ fn expect_band_rules(grid: Grid, levels: [F64]) {
   expect_tiling(grid, traced.bands.flat_map(band => band.polygons.map(boundary)))
 }
 
-fn rings_of(polygon: Polygon) -> List<List<Point>> { [polygon.outline] + polygon.holes }
+pub fn rings_of(polygon: Polygon) -> List<List<Point>> { [polygon.outline] + polygon.holes }
 
-fn boundary(polygon: Polygon) -> List<Segment> {
+pub fn boundary(polygon: Polygon) -> List<Segment> {
   rings_of(polygon).flat_map(ring => segments_of(ring))
 }
 
 // Each ring is closed, simple and wound the right way, and together they leave the inside
 // connected.
-fn expect_valid(polygon: Polygon) {
+pub fn expect_valid(polygon: Polygon) {
   rings = rings_of(polygon)
   var ring_at = Map<Exact, Int>(), groups = List.filled_by(rings.size, i => i)
   for i, ring in rings {
@@ -49,7 +49,7 @@ fn expect_valid(polygon: Polygon) {
 }
 
 // Away from the rim, a band's boundary is exactly its lower lines, and its upper lines in reverse.
-fn expect_shared_boundaries(grid: Grid, traced: Contours, band: Band) {
+pub fn expect_shared_boundaries(grid: Grid, traced: Contours, band: Band) {
   var expected = List<Segment>()
   for line in traced.lines {
     if band.lower == line.level { expected.extend(segments_of(line.points)) }
@@ -82,7 +82,7 @@ fn expect_right_samples(grid: Grid, band: Band) {
 
 // The areas add up exactly, and a point is in one polygon if its cell is known, and otherwise none.
 // A hole that's in the wrong polygon makes that one wind backward.
-fn expect_tiling(grid: Grid, polygons: [List<Segment>]) {
+pub fn expect_tiling(grid: Grid, polygons: [List<Segment>]) {
   var known_cells: i128 = 0, probes = Set<Exact>()
   for y in -1..grid.height {
     for x in -1..grid.width {

@@ -10,7 +10,7 @@ fn Call.run<E>(
   height: Int,
   levels: [F64],
   sample: fn(Int, Int) -> F64? fails E,
-  thinning: Thinning = Thinning { least_area: 1.0 },
+  thinning: Thinning = Thinning { tolerance: 0.5, least_area: 1.0 },
 ) -> List<Line> fails ThinningProblem | Problem | E {
   match self {
     :trace => contours.trace(width, height, levels, sample).lines
@@ -46,6 +46,7 @@ fn no_sample(_x: Int, _y: Int) -> F64? { panic("a sample was asked for") }
 test "a bad thinning is refused before any sample is asked for" {
   bad = each(-1.0, -5e-324, F64.nan(), F64.infinity(), -F64.infinity())
   call = each(Call.trace_thinned, Call.lines_thinned)
+  expect call.run(2, 2, [], no_sample, Thinning { tolerance: bad }) fails :bad_tolerance
   expect call.run(2, 2, [], no_sample, Thinning { least_area: bad }) fails :bad_least_area
 }
 
@@ -82,5 +83,6 @@ test "a refusal says what was wrong" {
     == "the grid is -1 by 2, but each side has to be from 0 to 33554432"
   expect "{Problem.too_many_levels}" == "there are more than 268435455 levels"
   expect "{Problem.level_not_finite(3)}" == "the level at index 3 isn't finite"
+  expect "{ThinningProblem.bad_tolerance}" == "the tolerance has to be finite, and 0 or more"
   expect "{ThinningProblem.bad_least_area}" == "the least area has to be finite, and 0 or more"
 }

@@ -29,7 +29,7 @@ pub fn Segment.side_of(self, point: Exact) -> i128 {
   i128(@to.x - @from.x) * i128(point.y - @from.y) - i128(@to.y - @from.y) * i128(point.x - @from.x)
 }
 
-fn Segment.has(self, point: Exact) -> Bool {
+pub fn Segment.has(self, point: Exact) -> Bool {
   min(@from.x, @to.x) <= point.x <= max(@from.x, @to.x)
     and min(@from.y, @to.y) <= point.y <= max(@from.y, @to.y)
     and @side_of(point) == 0
@@ -40,7 +40,7 @@ fn Segment.separates(self, other: Segment) -> Bool {
   a < 0 < b or b < 0 < a
 }
 
-fn Segment.meets(self, other: Segment) -> Bool {
+pub fn Segment.meets(self, other: Segment) -> Bool {
   @has(other.from)
     or @has(other.to)
     or other.has(@from)

@@ -2,8 +2,8 @@
 
 import contours { Contours, Thinning }
 import ./bands { hole_counts }
-import ./geometry { double_area, segments_of, unit }
-import ./grids { Grid }
+import ./geometry { Exact, are_disjoint, double_area, segments_of, unit, winding }
+import ./grids { Grid, path_text }
 
 fn areas(traced: Contours) -> List<F64> {
   traced.bands.map(band => {
@@ -43,4 +43,53 @@ test "a crater loses its pit, and then its wall" {
 test "a loop around a gap stays" {
   crater = Grid.of(["00000", "04440", "04.40", "04440", "00000"])
   expect crater.thinned([2.0], Thinning { least_area: 9.0 }) == crater.trace([2.0])
+}
+
+test "a loop's area is measured before it's thinned, and it keeps three points" {
+  lines = peak(Thinning { tolerance: 10.0, least_area: 1.125 }).lines
+  expect lines.map(line => (line.level, line.points.size)) == [(10.0, 4)]
+}
+
+test "a line keeps a bump only if it's over the tolerance" {
+  grid = Grid.of(["00000", "44244"])
+  straight = grid.thinned([1.0], Thinning { tolerance: each(0.3, 0.25) })
+  expect path_text(straight.lines[0].points) == "0,0.25 4,0.25" and areas(straight) == [1.0, 3.0]
+
+  bent = grid.thinned([1.0], Thinning { tolerance: 0.2 })
+  expect path_text(bent.lines[0].points).contains(" 2,0.5 ")
+  expect grid.thinned([1.0], Thinning {}).lines[0].points.size == 5
+}
+
+test "a line isn't thinned onto the edge of the data" {
+  traced = Grid.of(["040", "000"]).thinned([2.0], Thinning { tolerance: 10.0, least_area: 10.0 })
+  expect path_text(traced.lines[0].points) == "1.5,0 1,0.5 0.5,0" and areas(traced)[1] == 0.25
+}
+
+test "a shore is thinned around an islet or a gap in its bay" {
+  (middle, upper_polygons, area) = each(("40404", 2, 16.0), ("40.04", 1, 12.0))
+  bay = Grid.of(["00000", "40004", middle, "40004", "44444"])
+  traced = bay.thinned([2.0], Thinning { tolerance: 10.0 })
+  shore = traced.lines[0].points
+  expect 2 < shore.size < 11 and path_text([shore[0], shore[shore.size - 1]]) == "0,0.5 4,0.5"
+  expect hole_counts(traced.bands)[0] == [1] and traced.bands[1].polygons.size == upper_polygons
+  expect areas(traced).sum() == area
+
+  water = traced.bands[0].polygons[0]
+  expect are_disjoint(segments_of(shore) + segments_of(water.holes[0]))
+  expect winding(segments_of(water.outline), Exact.of(water.holes[0][0])) == 1
+}
+
+test "a bowl's loops lose most of their points, and stay nested" {
+  (count, gap, tolerance, most_points) = each((9, 10, 0.5, 400), (99, 1, 2.0, 4000))
+  levels = List.filled_by(count, i => F64((i + 1) * gap))
+  lines = contours.lines_thinned(201, 201, levels, Thinning { tolerance }, (x, y) => {
+    F64(x - 100).hypot(F64(y - 100))
+  })
+
+  expect lines.size == count and lines.all(line => line.is_closed())
+  expect lines.sum(line => line.points.size) <= most_points
+  for i in 1..count {
+    (inner, outer) = (segments_of(lines[i - 1].points), segments_of(lines[i].points))
+    expect are_disjoint(inner + outer) and winding(outer, inner[0].from) == -1
+  }
 }
