@@ -93,3 +93,26 @@ test "a bowl's loops lose most of their points, and stay nested" {
     expect are_disjoint(inner + outer) and winding(outer, inner[0].from) == -1
   }
 }
+
+test "nested bends all become straight, whichever of them is thinned first" {
+  sign = each(1.0, -1.0)
+  levels = List.filled_by(20, i => sign * (5.0 + F64(i) / 8.0))
+  lines = contours.lines_thinned(9, 10, levels, Thinning { tolerance: 5.0 }, (x, y) => {
+    sign * F64(y + (x - 4).abs())
+  })
+
+  expect lines.map(line => line.points.size) == List.filled(20, 2)
+}
+
+test "one crowded spot doesn't leave the rest of a line unthinned" {
+  (sea, land) = ("0".repeat(100), "4".repeat(100))
+  grid = Grid.of([
+    "{sea}000{sea}",
+    "{land}000{land}",
+    "{land}040{land}",
+    "{land}000{land}",
+    "{land}444{land}",
+  ])
+
+  expect 2 < grid.thinned([2.0], Thinning { tolerance: 10.0 }).lines[0].points.size < 8
+}

@@ -1,7 +1,7 @@
 // Checks the rules about thinning on generated grids, by brute force.
 
 import contours { Band, Line, Point, Polygon, Thinning }
-import ../test/audit/thinned { audit_course }
+import ../test/audit/thinned { audit_course, distance }
 import ./band_rules { boundary, expect_shared_boundaries, expect_tiling, expect_valid, rings_of }
 import ./geometry { Exact, Segment, double_area, segments_of, unit, winding }
 import ./grids { Grid, Recipe }
@@ -21,6 +21,9 @@ fn expect_thinning_rules(grid: Grid, levels: [F64], thinning: Thinning) {
   for i, line in traced.lines {
     expect audit_course(remaining[i], line, thinning.tolerance) succeeds
     expect is_clear_of_rim(line.points, rim)
+    if not line.is_closed() and line.points.size > 2 and is_near_ends(remaining[i], thinning) {
+      expect is_blocked(remaining, i, rim) and is_blocked(traced.lines, i, rim)
+    }
   }
 
   dropped = points_of(whole.lines).difference(points_of(traced.lines))
@@ -62,6 +65,22 @@ fn is_clear_of_rim(points: [Point], rim: [Segment]) -> Bool {
   }
 
   true
+}
+
+fn is_near_ends(line: Line, thinning: Thinning) -> Bool {
+  (first, last) = (line.points[0], line.points[line.points.size - 1])
+  line.points.all(point => distance(point, first, last) + 1e-12 < thinning.tolerance)
+}
+
+// Whether a line would meet the rim or another line, or pass over one, if it were just its ends.
+fn is_blocked(lines: [Line], index: Size, rim: [Segment]) -> Bool {
+  points = lines[index].points
+  ends = [points[0], points[points.size - 1]]
+  (shortcut, passed) = (segments_of(ends)[0], segments_of(points + [points[0]]))
+  others = (lines[..index] + lines[index + 1..]).flat_map(line => segments_of(line.points))
+  not is_clear_of_rim(ends, rim)
+    or others.any(other => other.meets(shortcut))
+    or (others + rim).any(other => winding(passed, other.from) != 0)
 }
 
 fn points_of(lines: [Line]) -> Set<Exact> {

@@ -26,6 +26,11 @@ pub fn lines(mesh: Mesh, paths: Paths, tolerance: F64, least_area: F64) -> List<
     }
   }
 
+  for index, is_straight in straighten(paths.lines, thinned, tolerance, edit obstacles) {
+    points = paths.lines[index].points
+    if is_straight { thinned[index].points = [points[0], points[points.size - 1]] }
+  }
+
   thinned
 }
 
@@ -75,4 +80,54 @@ fn first_stops(line: Line) -> List<Stop> {
 fn farthest(points: [Point], from: Size, to: Size, margin: Size = 0) -> Size {
   start = from + 1 + margin
   start + Reach.of(points[start..to - margin], points[from], points[to]).farthest
+}
+
+// What kept an open line from being just its two ends may have been dropped since. This takes those
+// shortcuts until no more can be, and returns which lines took one.
+fn straighten(
+  whole: [Line],
+  thinned: [Line],
+  tolerance: F64,
+  edit obstacles: Obstacles,
+) -> List<Bool> {
+  // Short lines go first, so that a long one isn't tried again for each that's in its way.
+  var ready = Heap<Candidate>()
+  for index, line in whole {
+    if not line.is_closed() and thinned[index].points.size > 2 {
+      ready.push(Candidate { index, last: line.points.size - 1 }, is_shorter)
+    }
+  }
+
+  var is_straight = List.filled(whole.size, false), waiting_for = Map<Size, List<Candidate>>()
+  var is_waiting = List.filled(whole.size, false)
+  while ready.pop(is_shorter) is some(candidate) {
+    Candidate { index, last } = candidate
+    if not is_nearly_straight(whole[index].points, tolerance) { continue }
+
+    stretch = obstacles.stretch(index, 0, last)
+    if obstacles.try_shortcut(stretch) is :blocked(posts) {
+      is_waiting[index] = true
+      for post in posts { waiting_for.get_or_insert(post, []).push(candidate) }
+      continue
+    }
+
+    is_straight[index] = true
+    for post in stretch.first + 1..stretch.last {
+      for other in waiting_for.swap_remove(post) else [] {
+        if replace(edit is_waiting[other.index], false) { ready.push(other, is_shorter) }
+      }
+    }
+  }
+
+  is_straight
+}
+
+// The index of an open line, and of its last point.
+data Candidate { index: Size, last: Size }
+
+fn is_shorter(a: Candidate, b: Candidate) -> Bool { (a.last, a.index) < (b.last, b.index) }
+
+fn is_nearly_straight(points: [Point], tolerance: F64) -> Bool {
+  last = points.size - 1
+  Reach.of(points[1..last], points[0], points[last]).is_within(tolerance)
 }
