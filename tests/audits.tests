@@ -1,10 +1,11 @@
 // The audits judge the large grids. Here they have to accept what the slow checks accept, and to
 // refuse results that have been damaged.
 
-import contours { Line, Polygon }
+import contours { Line, Point, Polygon, Thinning }
 import ../test/audit/bands { audit_bands }
 import ../test/audit/lines { audit_lines }
 import ../test/audit/survey { Mismatch, Survey }
+import ../test/audit/thinned { audit_apart, audit_course }
 import ./grids { Grid, Recipe }
 
 fn survey_of(grid: Grid, levels: [F64]) -> Survey {
@@ -18,6 +19,7 @@ test "generated grids pass the audits" (recipe: Recipe, has_ties: Bool) {
   traced = survey.trace()
   expect audit_lines(survey, traced.lines) succeeds
   expect audit_bands(survey, traced) succeeds
+  expect audit_apart(survey, survey.thinned(Thinning { tolerance: 2.0 }).lines) succeeds
 }
 
 type LineDamage = lost | repeated | reversed | cut_in_two | moved | on_a_sample | out_of_order
@@ -74,4 +76,17 @@ test "the audit refuses an outline that touches itself" {
   pinch = polygon.outline.find(hole[1]) else panic("the hole touches the outline")
   polygon.outline = polygon.outline[..pinch] + hole[1..] + polygon.outline[pinch..]
   expect audit_bands(survey, traced) fails Mismatch { message } and message.contains("touches")
+}
+
+test "the audit refuses a thinned line that strays, or that meets the rim or another line" {
+  survey = survey_of(Grid.of(["040", "000"]), [2.0])
+  line = survey.trace().lines[0]
+  ends = Line { ..line, points: [line.points[0], line.points[2]] }
+  expect audit_course(line, ends, 0.5) succeeds
+  expect audit_course(line, ends, 0.49) fails Mismatch { .. }
+  expect audit_apart(survey, [ends]) fails Mismatch { .. }
+
+  y = each(0.25, 0.5)
+  across = Line { level: 1.0, points: [Point { x: 0.0, y }, Point { x: 2.0, y }] }
+  expect audit_apart(survey, [line, across]) fails Mismatch { .. }
 }

@@ -2,7 +2,7 @@
 // whole results exactly, in about the time that it takes to read them, so they suit any size. They
 // share no code with the package.
 
-import contours { Contours, Point }
+import contours { Contours, Point, Thinning }
 
 pub data Mismatch { message: Text }
 
@@ -16,6 +16,10 @@ pub fn Survey.of(width: Size, height: Size, levels: [F64], sample: fn(Int, Int) 
 
 pub fn Survey.trace(self) -> Contours {
   contours.trace(@width, @height, @levels, (x, y) => @at(x, y))
+}
+
+pub fn Survey.thinned(self, thinning: Thinning) -> Contours {
+  contours.trace_thinned(@width, @height, @levels, thinning, (x, y) => @at(x, y))
 }
 
 // Everything outside the grid is missing.

@@ -48,3 +48,30 @@ fn rough_ground(width: Size, height: Size, gap_percent: Int) -> Survey {
     if rng.below(100) < gap_percent { none } else { F64(rng.below(5)) }
   })
 }
+
+// Mountains in whole metres, with detail at every scale, some gaps, and a level every 20 metres.
+pub fn rugged_ground(side: Size) -> Survey {
+  var rng = random.new(3)
+  knots = List.filled_by(1 << 16, _ => rng.float())
+  Survey.of(side, side, List.filled_by(200, i => F64(20 * i)), (x, y) => {
+    if rng.below(5000) == 0 or blend(knots, x + 999, y, 37) < 0.03 { return none }
+    var height = 0.0
+    for gap in [2, 5, 11, 23, 47, 97, 199, 401] {
+      height += 9.0 * F64(gap).pow(0.85) * blend(knots, x, y, gap)
+    }
+
+    height.round()
+  })
+}
+
+// Interpolates in a square of 256 by 256 knots, which are `gap` samples apart, and repeat.
+fn blend(knots: [F64], x: Int, y: Int, gap: Int) -> F64 {
+  var sum = 0.0
+  for (i, across) in [(x / gap, gap - x % gap), (x / gap + 1, x % gap)] {
+    for (j, up) in [(y / gap, gap - y % gap), (y / gap + 1, y % gap)] {
+      sum += knots[(j % 256) * 256 + i % 256] * F64(across * up)
+    }
+  }
+
+  sum / F64(gap * gap)
+}

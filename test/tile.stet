@@ -1,0 +1,74 @@
+// Thins a whole elevation tile, and checks the result, how many points it has, and the time.
+
+import contours { Contours, Point, Thinning }
+import ./audit/survey { Exact, Mismatch, Survey, unit }
+import ./audit/terrains { rugged_ground }
+import ./audit/thinned { audit_apart, audit_course, textbook_count }
+
+const thinning = Thinning { tolerance: 0.5, least_area: 1.0 }
+
+// A busy machine can spoil a measurement, but code that's too slow fails them all.
+const tries = 5
+
+fn ensure(holds: Bool, message: Str) {
+  if not holds { fail Mismatch { message } }
+}
+
+fn double_area(ring: [Point]) -> i128 {
+  var area: i128 = 0
+  for i in 1..ring.size {
+    (from, to) = (Exact.of(ring[i - 1]), Exact.of(ring[i]))
+    area += i128(from.x - to.x) * (from.y + to.y)
+  }
+
+  area
+}
+
+// A ring that had been turned inside out would change this.
+fn double_area_covered(traced: Contours) -> i128 {
+  traced.bands.sum(band => band.polygons.sum(polygon => {
+    double_area(polygon.outline).abs() - polygon.holes.sum(hole => double_area(hole).abs())
+  }))
+}
+
+fn check_result(survey: Survey) {
+  (whole, traced) = (survey.trace(), survey.thinned(thinning))
+
+  // A loop of less than a cell can't surround a gap.
+  remaining = whole.lines.filter(line => {
+    not line.is_closed() or double_area(line.points).abs() >= 2 * unit * unit
+  })
+
+  ensure(traced.lines.size == remaining.size, "the wrong loops were left out")
+  for i, line in remaining { audit_course(line, traced.lines[i], thinning.tolerance) }
+  audit_apart(survey, traced.lines)
+  ensure(double_area_covered(traced) == double_area_covered(whole), "the bands' area has changed")
+
+  before = whole.lines.sum(line => line.points.size)
+  after = traced.lines.sum(line => line.points.size)
+  alone = remaining.sum(line => textbook_count(line.points, thinning.tolerance))
+  Console.print("{before} points became {after}, or {alone} with each line thinned alone")
+  ensure(before > 3_000_000 and 2 * after <= 3 * alone, "too many points are left")
+}
+
+fn seconds<E>(work: fn() -> Contours fails E) -> F64 {
+  start = Clock.monotonic()
+  _ = work()
+  (Clock.monotonic() - start).float_seconds()
+}
+
+fn is_fast_enough(survey: Survey) -> Bool {
+  for _ in 0..tries {
+    (whole, thinned) = (seconds(() => survey.trace()), seconds(() => survey.thinned(thinning)))
+    Console.print("{whole.to_fixed(2)} s unthinned, {thinned.to_fixed(2)} s thinned")
+    if thinned <= 10.0 * whole { return true }
+  }
+
+  false
+}
+
+fn main() {
+  survey = rugged_ground(3601)
+  check_result(survey)
+  ensure(is_fast_enough(survey), "thinning is too slow")
+}
