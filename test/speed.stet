@@ -1,9 +1,10 @@
 // Checks rule 7 of NOTES.md. Times are only compared with others that were taken just before, so
 // the machine's speed doesn't matter.
 
+import contours { Thinning }
 import random
 import ./audit/survey { Mismatch, Survey }
-import ./audit/terrains { Terrain }
+import ./audit/terrains { Tangle, Terrain }
 
 // The large grid has 64 times the samples, so anything quadratic would have a growth of about 64.
 // Caches alone give 1 to 3.
@@ -58,8 +59,40 @@ fn is_fast_enough(terrain: Terrain) -> Bool {
   false
 }
 
+// Returns the time for each sample, level and unthinned point.
+fn seconds_to_thin_each(survey: Survey, thinning: Thinning, repeats: Int) -> F64 {
+  points = survey.trace().lines.sum(line => line.points.size)
+  total = seconds(() => for _ in 0..repeats { _ = survey.thinned(thinning) })
+  total / F64(repeats * (survey.samples.size + survey.levels.size + points))
+}
+
+// With the small tolerance, distances decide what's kept, and with the large one, obstacles do.
+fn check_thinning(name: Str, small: Survey, large: Survey) {
+  for thinning in [Thinning { tolerance: 0.1, least_area: 1.0 }, Thinning { tolerance: 1e9 }] {
+    if not thins_in_step(name, small, large, thinning) {
+      fail Mismatch { message: "{name} is too slow with {thinning}" }
+    }
+  }
+}
+
+fn thins_in_step(name: Str, small: Survey, large: Survey, thinning: Thinning) -> Bool {
+  for _ in 0..tries {
+    each_large = seconds_to_thin_each(large, thinning, 1)
+    growth = each_large / seconds_to_thin_each(small, thinning, 16)
+    Console.print("{name}, thinned: growth {growth.to_fixed(2)}, {(each_large * 1e9).round()} ns")
+    if growth <= most_growth { return true }
+  }
+
+  false
+}
+
 fn main() {
   for terrain in Terrain.all {
     if not is_fast_enough(terrain) { fail Mismatch { message: "{terrain.name} is too slow" } }
+    check_thinning(terrain.name, terrain.survey(small_side), terrain.survey(large_side))
+  }
+
+  for tangle in Tangle.all {
+    check_thinning(tangle.name, tangle.survey(small_side), tangle.survey(large_side))
   }
 }

@@ -41,6 +41,32 @@ pub fn Terrain.survey(self, side: Size) -> Survey {
   }
 }
 
+// These are hard on thinning.
+pub type Tangle = spiral | zigzag | bowl | nested_bends | islets_off_a_shore
+
+pub fn Tangle.survey(self, side: Size) -> Survey {
+  (area, middle) = ((side - 1) * (side - 1), side / 2)
+  match self {
+    :spiral => Survey.of(side, side, [0.0], (x, y) => {
+      (east, north) = (F64(x - middle), F64(y - middle))
+      (east.hypot(north) + north.atan2(east)).sin()
+    })
+    :zigzag => Survey.of(area / 2, 2, [1.0], (x, y) => F64(y * (2 + 2 * (x % 2))))
+    :bowl => Survey.of(side, side, List.filled_by(side, i => F64(i) / 2.0), (x, y) => {
+      F64(x - middle).hypot(F64(y - middle))
+    })
+
+    // Each is in the way of the one before it.
+    :nested_bends => Survey.of(3, 2, List.filled_by(area / 4, i => F64(i + 1)), (x, y) => {
+      F64(y * area * (2 - x % 2))
+    })
+    :islets_off_a_shore => Survey.of(area / 4 + 1, 5, [0.5], (x, y) => {
+      is_coast = y == 4 or (y > 0 and (x == 0 or x == area / 4))
+      if is_coast or (y == 2 and x % 2 == 0) { 1.0 } else { 0.0 }
+    })
+  }
+}
+
 // Whole numbers put many samples and saddles exactly on a level.
 fn rough_ground(width: Size, height: Size, gap_percent: Int) -> Survey {
   var rng = random.new(2)
