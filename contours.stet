@@ -3,6 +3,7 @@
 
 pub module
 
+import ./thinning/laws { are_remaining, are_thinned, are_thinned_bands }
 import ./thinning/thin
 import ./tracing/bands
 import ./tracing/levels { Levels }
@@ -161,10 +162,33 @@ pub fn trace_thinned<E>(
   thinning: Thinning,
   sample: fn(Int, Int) -> F64? fails E,
 ) -> Contours fails ThinningProblem | Problem | E {
+  spec tolerance = thinning.tolerance
+  spec least_area = thinning.least_area
+  claim if not is_amount(tolerance) { fails :bad_tolerance }
+  claim if is_amount(tolerance) and not is_amount(least_area) { fails :bad_least_area }
+
+  // If `sample` has no effects, nothing else is refused but what `trace` refuses.
+  claim if is_amount(tolerance) and is_amount(least_area) {
+    succeeds == (is_traceable(width, height, levels) and are_usable(width, height, sample))
+  }
+
+  // This too is only for a `sample` with no effects.
+  claim if succeeds {
+    any grid: Grid {
+      grid.has_levels(levels)
+        and grid.has_samples(width, height, sample)
+        and are_thinned(result.lines, grid, tolerance, least_area)
+        and are_thinned_bands(result.bands, result.lines, grid, tolerance, least_area)
+    }
+  }
+
+  claim if succeeds { are_by_level(result.lines) }
+
   check_thinning(thinning)
   sorted = checked_levels(levels)
   mesh = checked_mesh(width, height, sorted, sample)
   paths = Paths.new(mesh, sorted)
+  proof results.paths_are_contours(paths, mesh, paths.lines)
   thinned = thin.lines(mesh, paths, thinning.tolerance, thinning.least_area)
   filled = bands.fill(mesh, paths, sorted, thinned)
   Contours { lines: remaining_by_level(thinned), bands: filled }
@@ -178,14 +202,38 @@ pub fn lines_thinned<E>(
   thinning: Thinning,
   sample: fn(Int, Int) -> F64? fails E,
 ) -> List<Line> fails ThinningProblem | Problem | E {
+  spec tolerance = thinning.tolerance
+  spec least_area = thinning.least_area
+  claim if not is_amount(tolerance) { fails :bad_tolerance }
+  claim if is_amount(tolerance) and not is_amount(least_area) { fails :bad_least_area }
+
+  // If `sample` has no effects, nothing else is refused but what `trace` refuses.
+  claim if is_amount(tolerance) and is_amount(least_area) {
+    succeeds == (is_traceable(width, height, levels) and are_usable(width, height, sample))
+  }
+
+  // This too is only for a `sample` with no effects.
+  claim if succeeds {
+    any grid: Grid {
+      grid.has_levels(levels)
+        and grid.has_samples(width, height, sample)
+        and are_thinned(result, grid, tolerance, least_area)
+    }
+  }
+
+  claim if succeeds { are_by_level(result) }
+
   check_thinning(thinning)
   sorted = checked_levels(levels)
   mesh = checked_mesh(width, height, sorted, sample)
   paths = Paths.new(mesh, sorted)
+  proof results.paths_are_contours(paths, mesh, paths.lines)
   remaining_by_level(thin.lines(mesh, paths, thinning.tolerance, thinning.least_area))
 }
 
 fn remaining_by_level(take thinned: List<Line>) -> List<Line> {
+  claim are_remaining(result, old thinned) and are_by_level(result)
+
   var remaining = thinned
   remaining.retain(line => not line.points.is_empty())
   remaining.sort_by(line => line.level)
@@ -210,6 +258,8 @@ spec fn is_traceable(width: Int, height: Int, levels: [F64]) -> Bool {
     and levels.size < 1 << 28
     and every level in levels { level.is_finite() }
 }
+
+spec fn is_amount(number: F64) -> Bool { number.is_finite() and not (number < 0.0) }
 
 // Whether every sample is finite or missing.
 spec fn are_usable<E>(width: Int, height: Int, sample: fn(Int, Int) -> F64? fails E) -> Bool {

@@ -8,7 +8,11 @@ import ../tracing/spacing { steps }
 // A point, or the way from one to another, in steps.
 pub data Vector { x: Int, y: Int }
 
-pub fn Vector.of(point: Point) -> Vector { Vector { x: to_steps(point.x), y: to_steps(point.y) } }
+pub fn Vector.of(point: Point) -> Vector {
+  claim result == in_steps(point)
+
+  Vector { x: to_steps(point.x), y: to_steps(point.y) }
+}
 
 fn to_steps(coordinate: F64) -> Int {
   (coordinate * F64(steps)).to_int() else panic("a point is in the grid")
@@ -36,24 +40,72 @@ pub data Reach {
 }
 
 pub fn Reach.of(points: [Point], from: Point, to: Point) -> Reach {
-  start = Vector.of(from)
-  way = Vector.of(to).minus(start)
+  claim every point in points { result.covers(point, from, to) }
+
+  (start, end) = (Vector.of(from), Vector.of(to))
+  way = end.minus(start)
   length_squared = way.dot(way)
   var aside: i128 = 0, beyond: i128 = 0, aside_at: Size = 0, beyond_at: Size = 0
   for i, point in points {
-    offset = Vector.of(point).minus(start)
+    invariant every j in 0..i {
+      Reach { length_squared, aside, beyond, farthest: 0 }.covers(points[j], from, to)
+    }
+
+    spec before = Reach { length_squared, aside, beyond, farthest: 0 }
+    at = Vector.of(point)
+    offset = at.minus(start)
     along = way.dot(offset)
     if 0 < along < length_squared {
       across = way.cross(offset).abs()
       if across > aside { (aside, aside_at) = (across, i) }
     } else {
-      past = if along <= 0 { offset } else { offset.minus(way) }
+      past = if along <= 0 { offset } else { at.minus(end) }
       if past.dot(past) > beyond { (beyond, beyond_at) = (past.dot(past), i) }
     }
+
+    spec after = Reach { length_squared, aside, beyond, farthest: 0 }
+    prove after.covers(point, from, to) by { unfold after.covers(point, from, to) }
+    proof more_reach_covers_more(before, after, from, to)
   }
 
   is_aside = F64(aside) * F64(aside) > F64(beyond) * F64(length_squared)
-  Reach { length_squared, aside, beyond, farthest: if is_aside { aside_at } else { beyond_at } }
+  farthest = if is_aside { aside_at } else { beyond_at }
+  reach = Reach { length_squared, aside, beyond, farthest }
+  proof more_reach_covers_more(Reach { ..reach, farthest: 0 }, reach, from, to)
+  reach
+}
+
+// Whether a point is within this reach of either end of a segment, or of somewhere between them.
+pub spec fn Reach.covers(self, point: Point, from: Point, to: Point) -> Bool {
+  opaque
+
+  (p, a, b) = (in_steps(point), in_steps(from), in_steps(to))
+  along = (b.x - a.x) * (p.x - a.x) + (b.y - a.y) * (p.y - a.y)
+  across = (b.x - a.x) * (p.y - a.y) - (b.y - a.y) * (p.x - a.x)
+  distance_squared(a, p) <= @beyond
+    or distance_squared(b, p) <= @beyond
+    or (0 < along < @length_squared
+      and @length_squared == distance_squared(a, b)
+      and across.abs() <= @aside)
+}
+
+proof fn more_reach_covers_more(less: Reach, more: Reach, from: Point, to: Point) {
+  require less.length_squared == more.length_squared
+  require less.aside <= more.aside, less.beyond <= more.beyond
+
+  claim every point: Point {
+    if less.covers(point, from, to) { more.covers(point, from, to) }
+  }
+}
+
+spec fn in_steps(point: Point) -> Vector {
+  opaque
+
+  Vector { x: (point.x * F64(steps)).to_int() else 0, y: (point.y * F64(steps)).to_int() else 0 }
+}
+
+spec fn distance_squared(a: Vector, b: Vector) -> Int {
+  (b.x - a.x) * (b.x - a.x) + (b.y - a.y) * (b.y - a.y)
 }
 
 // The tolerance is in cell widths.

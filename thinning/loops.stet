@@ -3,10 +3,18 @@
 import ../tracing/mesh { Mesh }
 import ../tracing/paths { Paths }
 import ./exact { encloses_less }
+import ./laws { is_under }
 
 // Returns whether each line goes. Whatever is inside such a loop goes by the same rule, since it's
 // smaller still, and has no gap to surround or to end at.
 pub fn find_small(mesh: Mesh, paths: Paths, least_area: F64) -> List<Bool> {
+  claim result.size == paths.lines.size
+  claim every i, line in paths.lines {
+    if result[i] {
+      line.points.first() == line.points.last() and is_under(line.points, least_area)
+    }
+  }
+
   has_gap = find_around_gaps(mesh, paths)
   List.filled_by(paths.lines.size, i => {
     line = paths.lines[i]

@@ -7,11 +7,14 @@ import ../tracing/mesh { Mesh }
 import ../tracing/paths { Paths }
 import ../tracing/shapes { Line, Point }
 import ./exact { Reach }
+import ./laws { Pairing, follows, follows_up_to, is_left_of, is_shortcut }
 import ./loops
 import ./obstacles { Obstacles }
 
 // Returns what's left of each path's line. A loop that's too small has no points.
 pub fn lines(mesh: Mesh, paths: Paths, tolerance: F64, least_area: F64) -> List<Line> {
+  claim Pairing { whole: paths.lines, thinned: result }.is_valid(tolerance, least_area)
+
   is_small = loops.find_small(mesh, paths, least_area)
   var thinned = List.filled_by(paths.lines.size, i => {
     if is_small[i] { Line { level: paths.lines[i].level, points: [] } } else { paths.lines[i] }
@@ -21,14 +24,23 @@ pub fn lines(mesh: Mesh, paths: Paths, tolerance: F64, least_area: F64) -> List<
 
   var obstacles = Obstacles.new(thinned, mesh.rim)
   for index, line in paths.lines {
+    invariant thinned.size == paths.lines.size
+    invariant every i, left in thinned { is_left_of(left, paths.lines[i], tolerance, least_area) }
+
     if not is_small[index] {
       thinned[index].points = thin(line, index, tolerance, edit obstacles)
     }
   }
 
   for index, is_straight in straighten(paths.lines, thinned, tolerance, edit obstacles) {
+    invariant thinned.size == paths.lines.size
+    invariant every i, left in thinned { is_left_of(left, paths.lines[i], tolerance, least_area) }
+
+    if not is_straight { continue }
     points = paths.lines[index].points
-    if is_straight { thinned[index].points = [points[0], points[points.size - 1]] }
+    last = points.size - 1
+    thinned[index].points = [points[0], points[last]]
+    prove follows_up_to(thinned[index].points, [0, last], points, last, tolerance)
   }
 
   thinned
@@ -38,15 +50,23 @@ pub fn lines(mesh: Mesh, paths: Paths, tolerance: F64, least_area: F64) -> List<
 data Stop { at: Size, depth: Int = 0 }
 
 fn thin(line: Line, index: Size, tolerance: F64, edit obstacles: Obstacles) -> List<Point> {
+  claim follows(result, line.points, tolerance)
+
   points = line.points
   usual_depth = 2 * (F64(points.size).log2().to_int() else panic("a line has points"))
   var kept: List<Point> = [points[0]], from: Size = 0, stops = first_stops(line)
+  spec var indexes: List<Int> = [0]
   while stops.pop() is some(Stop { at: to, depth }) {
+    invariant follows_up_to(kept, indexes, points, from, tolerance)
+    invariant (stops.first()?.at else from) == points.size - 1
+
     reach = Reach.of(points[from + 1..to], points[from], points[to])
     if to == from + 1
         or (reach.is_within(tolerance)
           and obstacles.try_shortcut(obstacles.stretch(index, from, to)) is :taken) {
+      prove is_shortcut(points, from, to, tolerance)
       kept.push(points[to])
+      spec indexes = indexes + [to]
       from = to
       continue
     }
@@ -68,6 +88,8 @@ fn thin(line: Line, index: Size, tolerance: F64, edit obstacles: Obstacles) -> L
 
 // Returns them last first. A loop starts with three, so it can't collapse.
 fn first_stops(line: Line) -> List<Stop> {
+  claim result.first()?.at == line.points.size - 1
+
   (points, last) = (line.points[..], line.points.size - 1)
   if not line.is_closed() { return [Stop { at: last }] }
 
@@ -90,6 +112,11 @@ fn straighten(
   tolerance: F64,
   edit obstacles: Obstacles,
 ) -> List<Bool> {
+  claim result.size == whole.size
+  claim every i, line in whole {
+    if result[i] { is_shortcut(line.points, 0, line.points.size - 1, tolerance) }
+  }
+
   // Short lines go first, so that a long one isn't tried again for each that's in its way.
   var ready = Heap<Candidate>()
   for index, line in whole {
@@ -128,6 +155,8 @@ data Candidate { index: Size, last: Size }
 fn is_shorter(a: Candidate, b: Candidate) -> Bool { (a.last, a.index) < (b.last, b.index) }
 
 fn is_nearly_straight(points: [Point], tolerance: F64) -> Bool {
+  claim if result { is_shortcut(points, 0, points.size - 1, tolerance) }
+
   last = points.size - 1
   Reach.of(points[1..last], points[0], points[last]).is_within(tolerance)
 }
