@@ -2,6 +2,7 @@
 
 A Stet package that traces contour lines, and the filled bands between them, from a grid of samples
 by marching squares. Lines come back joined into paths, and bands as polygons with their holes.
+Both can be [thinned](#thinning) to a map's scale.
 
 Add it with `stet add PATH_TO_THIS_FOLDER local/contours`.
 
@@ -69,7 +70,7 @@ couldn't keep the points apart.
   ends on the edge of those cells.
 - **A sample on a level** is above it. So a peak that's exactly on a level gets a tiny loop, and a
   pit gets none. That loop's area is 2^-55 of a cell, which the usual formula rounds to 0 unless you
-  first subtract one of its points from the rest.
+  first subtract one of its points from the rest. To be rid of it, thin with a least area.
 - **Saddles.** The high corners are joined if the mean of the four is at or above the level. The
   mean is rounded, as F64 sums are, so a saddle whose exact mean is within rounding of a level can
   go either way. Lines and bands still agree, since every level uses the same rounded mean.
@@ -86,6 +87,62 @@ couldn't keep the points apart.
 Time grows with the cells plus the points returned, times at most a logarithm, however deeply holes
 nest. A million samples of smooth hills take about 30 ms, and a million of pure noise at nine
 levels, which gives 7 million points, take about a second and a gigabyte.
+
+## Thinning
+
+`trace_thinned(width, height, levels, thinning, sample)` leaves out the detail that a map can't
+show, and `lines_thinned` returns the same lines alone. Use these rather than thinning each line
+yourself, which makes lines cross and loops collapse.
+
+```stet
+import local/contours { Thinning }
+
+fn main() {
+  // A shore with a small dent, and a rock off it.
+  rows: List<List<F64>> = [
+    [0.0, 0.0, 0.0, 0.0, 0.0],
+    [0.0, 0.0, 2.0, 0.0, 0.0],
+    [0.0, 0.0, 0.0, 0.0, 0.0],
+    [4.0, 4.0, 2.0, 4.0, 4.0],
+  ]
+
+  for thinning in [Thinning {}, Thinning { tolerance: 0.3, least_area: 1.0 }] {
+    traced = contours.trace_thinned(5, 4, [1.0], thinning, (x, y) => rows[y][x])
+    Console.print("polygons of land: {traced.bands[1].polygons.size}")
+    for line in traced.lines { Console.print("  {line.points.map(point => (point.x, point.y))}") }
+  }
+}
+```
+
+```text
+polygons of land: 2
+  [(0, 2.25), (1, 2.25), (2, 2.5), (3, 2.25), (4, 2.25)]
+  [(2, 0.5), (2.5, 1), (2, 1.5), (1.5, 1), (2, 0.5)]
+polygons of land: 1
+  [(0, 2.25), (4, 2.25)]
+```
+
+Both fields of a `Thinning` are 0 unless you give them, and then the result is exactly `trace`'s. If
+one is negative, NaN or infinite, the call fails before it asks for a sample, with a
+`ThinningProblem`: `bad_tolerance` or `bad_least_area`. Otherwise it fails as `trace` does.
+
+- **Small loops go first.** A loop goes if it encloses less than `least_area` cells, counting all
+  that's inside it, before any point is dropped. What's inside goes too, and that ground joins the
+  band around it. An open line always stays, and so does a loop around an untraced cell.
+- **Then lines lose points.** Each point that's dropped is within `tolerance` cell widths of the
+  segment that replaces it. The rest stay unmoved and in order. An open line keeps both ends, and a
+  loop keeps its winding and at least three points. A tolerance of 0 drops none.
+- **Lines still never touch,** or meet the edge of the known data except at their ends. Every other
+  line and gap stays on the same side. Lines keep the extra points that this needs, so a tolerance
+  that's much wider than the space between them gains little more.
+- **An open line becomes just its ends** if these rules allow that, and no other line is in the way.
+- **Bands follow their lines.** They still tile the known cells with valid polygons, and keep all
+  their points along the edge of the known data. A sample may now be in another band than its own.
+
+Time grows with the cells plus the unthinned points, times about a logarithm. A rugged tile of 3601
+by 3601 has 5.8 million points. At a tolerance of 0.5 and a least area of 1 it keeps 1.3 million,
+which is 0.1% more than Douglas and Peucker's method leaves of each line alone. That takes two or
+three times as long as `trace`.
 
 ## What's proved
 
@@ -106,6 +163,22 @@ exact statements.
   each two levels.
 - **Only bad input is refused.** A call fails if, and only if, it's beyond the limits above, a level
   or a sample isn't finite, or `sample` itself fails.
+
+These hold of what `trace_thinned` and `lines_thinned` return, if `sample` has no effects.
+thinning/laws.stet has the exact statements.
+
+- **Lines keep their course.** Each is one of the grid's contours, with its level, its two ends and
+  some of its other points, in order. Lines come in order of level. A tolerance of 0 drops no point.
+- **No line strays.** Each dropped point is no farther from the segment that replaces it than a
+  distance that was found to be within the tolerance. Comparing those two numbers is only tested.
+- **Only small loops are lost.** A line is missing only if it's closed, and its area was found to be
+  under the least. Measuring and comparing that area is only tested.
+- **Bands share the thinned lines' points.** Each line that's left is in the rings of the band above
+  it, and in reverse in those of the band below. The rings have no other points but the samples
+  along the edge of the known data. The proof lets a ring be left out if it starts with a lost line.
+  That such a ring has nothing else in it is only tested.
+- **Only bad input is refused.** A bad tolerance or least area is refused as that. With good ones, a
+  call fails just if `trace` would.
 
 These hold of one edge or one cell.
 
@@ -130,8 +203,9 @@ Where the proofs stop:
 
 ## What's checked on every call
 
-A hole has to be attached to an outline of its own band, or `trace` panics. The proof about bands
-rests on that check. Indexes and arithmetic that aren't proved are checked too.
+A hole has to be attached to an outline of its own band that hasn't been lost, or the call panics.
+The proofs about bands rest on that check. Indexes and arithmetic that aren't proved are checked
+too.
 
 ## What's only tested
 
@@ -139,11 +213,17 @@ rests on that check. Indexes and arithmetic that aren't proved are checked too.
 - That a ring joins its pieces in the right order, so that polygons are valid and tile the known
   cells, and that each hole is in the polygon directly around it.
 - That each sample is asked for once, what each refusal says, and `is_closed()`.
+- That thinned lines stay clear of each other and of the edge of the data, that nothing changes
+  sides, and that loops keep three points and their winding.
+- That every small loop goes unless it's around a gap, that lines of one level keep their order, and
+  that a `Thinning` of zeros changes nothing.
+- How many points thinning leaves, and that an open line becomes its two ends when it can.
 - Time.
 
 | Where | What it does |
 |-|-|
-| tests/ | Checks every rule about results by brute force, in exact arithmetic. It uses generated grids of up to 16 by 16 with gaps, ties and extreme values, and every two-cell grid of three values and gaps. |
+| tests/ | Checks every rule about results by brute force, in exact arithmetic. It uses generated grids of up to 16 by 16 with gaps, ties and extreme values, and every two-cell grid of three values and gaps. Thinning is checked on the generated grids, with distances to within 1e-12, and exact ties in examples. |
 | test/large.stet | Checks every point, segment, ring and hole of nine grids with about a million samples or levels, against the textbook's table. Those have no values that overflow. |
-| test/speed.stet | Checks that 64 times the samples cost at most 7 times as much for each sample, level and point, and at most 10 times what sorting takes for each number. |
+| test/speed.stet | Checks that 64 times the samples cost at most 7 times as much for each sample, level and point, and at most 10 times what sorting takes for each number. Thinning has the first of those limits, also on a spiral, a zigzag and deeply nested lines. |
+| test/tile.stet | Thins a rugged tile of 3601 by 3601. Checks every line's course, that no lines meet, the bands' total area, the count of points and the time. |
 | test/most_levels.stet | Tries both sides of the limit on levels. It takes 2 GB. |
