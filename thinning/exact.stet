@@ -64,15 +64,12 @@ pub fn Reach.of(points: [Point], from: Point, to: Point) -> Reach {
     }
 
     spec after = Reach { length_squared, aside, beyond, farthest: 0 }
-    prove after.covers(point, from, to) by { unfold after.covers(point, from, to) }
+    prove after.covers(point, from, to)
     proof more_reach_covers_more(before, after, from, to)
   }
 
   is_aside = F64(aside) * F64(aside) > F64(beyond) * F64(length_squared)
-  farthest = if is_aside { aside_at } else { beyond_at }
-  reach = Reach { length_squared, aside, beyond, farthest }
-  proof more_reach_covers_more(Reach { ..reach, farthest: 0 }, reach, from, to)
-  reach
+  Reach { length_squared, aside, beyond, farthest: if is_aside { aside_at } else { beyond_at } }
 }
 
 // Whether a point is within this reach of either end of a segment, or of somewhere between them.

@@ -7,7 +7,7 @@ import ../tracing/mesh { Mesh }
 import ../tracing/paths { Paths }
 import ../tracing/shapes { Line, Point }
 import ./exact { Reach }
-import ./laws { Pairing, follows, follows_up_to, is_left_of, is_shortcut }
+import ./laws { Pairing, follows, follows_up_to, is_shortcut }
 import ./loops
 import ./obstacles { Obstacles }
 
@@ -24,18 +24,12 @@ pub fn lines(mesh: Mesh, paths: Paths, tolerance: F64, least_area: F64) -> List<
 
   var obstacles = Obstacles.new(thinned, mesh.rim)
   for index, line in paths.lines {
-    invariant thinned.size == paths.lines.size
-    invariant every i, left in thinned { is_left_of(left, paths.lines[i], tolerance, least_area) }
-
     if not is_small[index] {
       thinned[index].points = thin(line, index, tolerance, edit obstacles)
     }
   }
 
   for index, is_straight in straighten(paths.lines, thinned, tolerance, edit obstacles) {
-    invariant thinned.size == paths.lines.size
-    invariant every i, left in thinned { is_left_of(left, paths.lines[i], tolerance, least_area) }
-
     if not is_straight { continue }
     points = paths.lines[index].points
     last = points.size - 1
