@@ -117,16 +117,12 @@ fn Obstacles.find_enclosed(self, stretch: Stretch) -> [Size; 2]? {
   none
 }
 
-// Whether a shortcut goes strictly between two points, or ends at one.
+// Whether a shortcut ends at one of two points, or heads strictly between them. It needn't get
+// there: if it stops short, the stretch makes a second pair on that row or column odd.
 fn goes_between(ends: [Vector; 2], pair: [Vector; 2]) -> Bool {
-  ends.has(pair[0]) or ends.has(pair[1]) or (separates(ends, pair) and separates(pair, ends))
-}
-
-// Whether two points are on opposite sides of the straight line through two others.
-fn separates(line: [Vector; 2], pair: [Vector; 2]) -> Bool {
-  way = line[1].minus(line[0])
-  (a, b) = (way.cross(pair[0].minus(line[0])), way.cross(pair[1].minus(line[0])))
-  a < 0 < b or b < 0 < a
+  way = ends[1].minus(ends[0])
+  (a, b) = (way.cross(pair[0].minus(ends[0])), way.cross(pair[1].minus(ends[0])))
+  a < 0 < b or b < 0 < a or ends.has(pair[0]) or ends.has(pair[1])
 }
 
 // If the shortcut runs along a row or a column, returns another post that's on it, twice.
