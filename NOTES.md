@@ -1,9 +1,9 @@
 # Notes
 
 ## Open questions
-- The ticket says that an open line becomes just its two ends if "no other line is in the way", but
-  not whether that's before or after the others are thinned. Here it does if either is so. Lines
-  that are still in each other's way keep extra points, even if all could be straightened at once.
+- The ticket asks for the same lines on the map as on the grid. But a thinned line can pass another
+  line, or a gap, by less than the map's F64s can tell apart. Rules 1 and 2 come first there, so that
+  shortcut isn't taken, and the lines nearby keep other points than on the grid. Is that acceptable?
 
 ## Rules that always hold
 1. Contours never cross or touch, at one level or at different ones, thinned or not.
@@ -20,8 +20,16 @@
 8. A thinned line keeps some of its own points, in order. Each that it drops is within the tolerance
    of the segment that replaces it, and every other line and gap stays on the same side of it.
 9. Thinning loses just the loops that enclose less than the least area and no untraced cell.
+10. With a placement, every point is within a thousandth of a step, on each axis, of where that puts
+    it. The rules above hold on the map too, with the tolerance and the least area measured on the
+    grid.
+11. Higher ground is on a line's left, outlines run counterclockwise and holes run clockwise. With a
+    placement, that's on the map, with its y pointing up, whatever the steps' signs.
 
 ## Other rules
 - Levels that differ only in the sign of zero are one level.
 - A tolerance or a least area of -0 is 0, and isn't refused.
-- If several inputs are bad, a bad tolerance is reported first, and then a bad least area.
+- If several inputs are bad, a bad tolerance is reported first, and then a bad least area. A bad
+  placement is reported after bad levels or a bad size.
+- Open lines that stay in each other's way keep extra points, even if all could be straightened at
+  once.
