@@ -1,0 +1,38 @@
+// One axis of a map.
+//
+// Coordinates are whole numbers of ticks. A tick is the space between F64s at the end of the grid
+// that's farther from zero, so an F64 holds each exactly, and geometry in ticks is the map's own.
+
+// The owner allows a thousandth of a step. Rounding takes at most two ticks of that.
+const most_shift = 0.0009
+
+// With these, a step has over 45,000 ticks, and a tick doesn't underflow.
+const least_step = 1e-300
+const least_step_share = 1e-11
+
+pub type Axis { pub readonly origin: F64, pub readonly step: F64, tick: F64 }
+
+// Returns none unless F64s can show that many samples, and the points between them.
+pub fn Axis.of(origin: F64, step: F64, samples: Size) -> Axis? {
+  end = origin + F64(max(samples - 1, 0)) * step
+  if not (origin.is_finite() and step.is_finite() and end.is_finite()) { return none }
+
+  farthest = max(origin.abs(), end.abs())
+  if step.abs() < least_step or step.abs() < farthest * least_step_share { return none }
+
+  (_, exponent) = max(farthest, step.abs()).frexp()
+  Axis { origin, step, tick: 1.0.ldexp(exponent - 53) }
+}
+
+// Returns the tick that's nearest to where a coordinate of the grid belongs.
+pub fn Axis.nearest(self, cells: F64) -> Int {
+  ((@origin + cells * @step) / @tick).round().to_int(-(1 << 53), 1 << 53)
+    else panic("a point is in the grid")
+}
+
+pub fn Axis.coordinate(self, ticks: Int) -> F64 { F64(ticks) * @tick }
+
+// How many ticks a point may be moved from its nearest.
+pub fn Axis.slack(self) -> Int {
+  (@step.abs() / @tick * most_shift).to_int() else panic("a step has at most 2^53 ticks")
+}
