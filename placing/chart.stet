@@ -1,0 +1,99 @@
+// Puts the points of one grid on a map.
+//
+// A map's F64s can be coarser than the grid's, so rounding alone would make lines touch and small
+// loops collapse. Crossings are shifted as needed to stay strictly between their edge's samples,
+// and in order. Rows and columns stay straight, so that keeps all unthinned lines apart.
+
+import ../thinning/exact { Vector }
+import ../tracing/mesh { Crossing }
+import ../tracing/shapes { Band, Line, Point }
+import ./axis { Axis }
+
+pub type Chart {
+  pub readonly x: Axis,
+  pub readonly y: Axis,
+
+  // For each point of the grid that can't go on its nearest ticks, how many it's moved by.
+  shifts: Map<Vector, Vector> = Map(),
+}
+
+// Returns none if some edge has too many crossings close together to part them within the slack.
+pub fn Chart.of(x: Axis, y: Axis, crossings: [Crossing]) -> Chart? {
+  var chart = Chart { x, y }
+  for run in crossings.chunks_by(crossing => edge_under(crossing.point)) {
+    if not chart.spread(run) { return none }
+  }
+
+  chart
+}
+
+// Returns the samples on either side of a crossing, with the lesser first.
+fn edge_under(point: Point) -> (Point, Point) {
+  (Point { x: point.x.floor(), y: point.y.floor() }, Point { x: point.x.ceil(), y: point.y.ceil() })
+}
+
+// Moves the crossings of one edge off its samples and off each other. They're in order, one way or
+// the other. Returns false if one would have to move too far.
+fn Chart.spread(edit self, run: [Crossing]) -> Bool {
+  (first, last) = (run[0].point, run[run.size - 1].point)
+  (start, end) = edge_under(first)
+  is_upright = start.x == end.x
+  axis = if is_upright { @y } else { @x }
+
+  // Times this, ticks rise along the run.
+  sign = if (first.x <= last.x and first.y <= last.y) == (axis.step > 0.0) { 1 } else { -1 }
+  a = sign * axis.nearest(along(start, is_upright))
+  b = sign * axis.nearest(along(end, is_upright))
+  if (b - a).abs() <= run.size { return false }
+
+  var previous = min(a, b)
+  for i, crossing in run {
+    wanted = sign * axis.nearest(along(crossing.point, is_upright))
+    last_with_room = max(a, b) - (run.size - i)
+    previous = min(max(wanted, previous + 1), last_with_room)
+    shift = sign * (previous - wanted)
+    if shift == 0 { continue }
+    if shift.abs() > axis.slack() { return false }
+    @shifts[Vector.of(crossing.point)] = if is_upright {
+      Vector { x: 0, y: shift }
+    } else {
+      Vector { x: shift, y: 0 }
+    }
+  }
+
+  true
+}
+
+fn along(point: Point, is_upright: Bool) -> F64 {
+  if is_upright { point.y } else { point.x }
+}
+
+// Returns where a sample or a crossing goes, in ticks.
+pub fn Chart.ticks(self, point: Point) -> Vector {
+  shift = @shifts.get(Vector.of(point)) else Vector { x: 0, y: 0 }
+  Vector { x: @x.nearest(point.x) + shift.x, y: @y.nearest(point.y) + shift.y }
+}
+
+fn Chart.point(self, point: Point) -> Point {
+  at = @ticks(point)
+  Point { x: @x.coordinate(at.x), y: @y.coordinate(at.y) }
+}
+
+// A mirror image swaps left and right, so there the path is turned round.
+fn Chart.place_path(self, edit points: List<Point>) {
+  for edit point in points { point = @point(point) }
+  if (@x.step < 0.0) != (@y.step < 0.0) { points.reverse() }
+}
+
+pub fn Chart.place_lines(self, edit lines: List<Line>) {
+  for edit line in lines { @place_path(edit line.points) }
+}
+
+pub fn Chart.place_bands(self, edit bands: List<Band>) {
+  for edit band in bands {
+    for edit polygon in band.polygons {
+      @place_path(edit polygon.outline)
+      for edit hole in polygon.holes { @place_path(edit hole) }
+    }
+  }
+}

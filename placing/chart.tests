@@ -1,0 +1,28 @@
+import ../tracing/levels { Levels }
+import ../tracing/mesh { Mesh }
+
+// Puts a 2 cm cell that rises from 0 to `high` along x at 9,000 km, where a tick is 25 of the
+// grid's steps. Returns the ticks of its bottom side's samples and crossings, from the low end.
+fn ticks_along(levels: [F64], high: F64, high_x: Int, step: F64) -> List<Int>? {
+  mesh = Mesh.new(2, 2, Levels.new(levels), (x, _) => if x == high_x { high } else { 0.0 })
+  axis = Axis.of(9e6, step, 2) else panic("the axis was refused")
+  chart = try Chart.of(axis, axis, mesh.crossings)
+  between = mesh.crossings.map(crossing => crossing.point).filter(point => point.y == 0.0)
+  points = [Point { x: F64(1 - high_x), y: 0.0 }] + between + [Point { x: F64(high_x), y: 0.0 }]
+  points.map(point => chart.ticks(point).x)
+}
+
+test "crossings that are closer than a tick stay in order, and off the samples" {
+  (count, near, step) = (each(1, 3, 9000), each(0.0, 0.5, 1.0 - 1e-11), each(0.02, -0.02))
+  levels = List.filled_by(count, i => near + F64(i + 1) * 1e-15)
+  (high_x, uphill) = each((1, step), (0, -step))
+  ticks = ticks_along(levels, 1.0, high_x, step) else panic("they were refused")
+  expect ticks.size == count + 2
+  for i in 1..ticks.size { expect F64(ticks[i] - ticks[i - 1]) * uphill > 0.0 }
+}
+
+test "a great many levels are refused only if they're crowded together" {
+  (levels, high_x) = (List.filled_by(20_000, i => F64(i + 1)), each(0, 1))
+  expect ticks_along(levels, 20_000.0, high_x, 0.02) is not none
+  expect ticks_along(levels, 1e300, high_x, 0.02) is none
+}
