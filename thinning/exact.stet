@@ -18,6 +18,8 @@ fn to_steps(coordinate: F64) -> Int {
   (coordinate * F64(steps)).to_int() else panic("a point is in the grid")
 }
 
+pub fn Vector.point(self) -> Point { Point { x: F64(@x) / F64(steps), y: F64(@y) / F64(steps) } }
+
 pub fn Vector.minus(self, other: Vector) -> Vector { Vector { x: @x - other.x, y: @y - other.y } }
 
 // This is positive if the other points to the left of this one.

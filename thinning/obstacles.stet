@@ -8,14 +8,19 @@
 // column keeps its points in order. The area is empty just if its outline passes an even number of
 // times between each two neighbours there that aren't its own. To check that takes a step for each
 // point of the stretch, however large the area is, and however many lines are near.
+//
+// On a map, the rows and columns have the same points in the same order. But rounding can put one
+// on the other side of a shortcut, so a shortcut has to be clear there too.
 
+import ../placing/chart { Chart }
 import ../tracing/mesh { RimEdge }
 import ../tracing/shapes { Line }
 import ../tracing/spacing { steps }
 import ./exact { Vector }
 
 // Each line's posts are together and in order, from its index in `starts`. The rim's come last.
-pub type Obstacles { posts: List<Post>, starts: List<Size> }
+// If there's a map, `on_map` has each post's ticks.
+pub type Obstacles { posts: List<Post>, starts: List<Size>, on_map: List<Vector>? }
 
 // A point, and its neighbours on its row or column. Both of those begin and end at the rim. Once a
 // post is dropped, following `before` still leads to the nearest that's kept.
@@ -26,7 +31,7 @@ pub data Stretch { first: Size, last: Size }
 
 fn Stretch.passes(self, post: Size) -> Bool { @first < post < @last }
 
-pub fn Obstacles.new(lines: [Line], rim: [RimEdge]) -> Obstacles {
+pub fn Obstacles.new(lines: [Line], rim: [RimEdge], chart: Chart? = none) -> Obstacles {
   var rows = List.filled(rim.map(edge => edge.y + 1).max() else 0, List<Entry>())
   var columns = List.filled(rim.map(edge => edge.x + 1).max() else 0, List<Entry>())
   var posts = List<Post>(), starts = List<Size>()
@@ -52,7 +57,8 @@ pub fn Obstacles.new(lines: [Line], rim: [RimEdge]) -> Obstacles {
     posts.grow_by(2, Post { at })
   }
 
-  var obstacles = Obstacles { posts, starts }
+  on_map = chart.map(given => posts.map(post => given.ticks(post.at.point())))
+  var obstacles = Obstacles { posts, starts, on_map }
   for edit row in rows { obstacles.link_in_order(edit row) }
   for edit column in columns { obstacles.link_in_order(edit column) }
   obstacles
@@ -102,19 +108,26 @@ pub fn Obstacles.try_shortcut(edit self, stretch: Stretch) -> Outcome {
 // Returns two neighbours that the stretch and its shortcut pass between an odd number of times.
 // Where it's the shortcut that makes it odd, there's another such pair on that row or column.
 fn Obstacles.find_enclosed(self, stretch: Stretch) -> [Size; 2]? {
-  ends = [@posts[stretch.first].at, @posts[stretch.last].at]
   for post in stretch.first + 1..stretch.last {
     before = @posts[post].before
     if stretch.passes(before) { continue }
 
     var after = @posts[post].after, is_odd = true
     while stretch.passes(after) { (after, is_odd) = (@posts[after].after, not is_odd) }
-    if is_odd and not goes_between(ends, [@posts[before].at, @posts[after].at]) {
-      return [before, after]
-    }
+    if is_odd and not @goes_between(stretch, before, after) { return [before, after] }
   }
 
   none
+}
+
+fn Obstacles.goes_between(self, stretch: Stretch, before: Size, after: Size) -> Bool {
+  Stretch { first, last } = stretch
+  if not goes_between([@posts[first].at, @posts[last].at], [@posts[before].at, @posts[after].at]) {
+    return false
+  }
+
+  ticks = @on_map else return true
+  goes_between([ticks[first], ticks[last]], [ticks[before], ticks[after]])
 }
 
 // Whether a shortcut ends at one of two points, or heads strictly between them. It needn't get

@@ -3,6 +3,7 @@
 // This is Douglas and Peucker's method, except that a stretch is also split if something is in the
 // way of its shortcut. Shortcuts are taken one at a time, and the map is valid after each.
 
+import ../placing/chart { Chart }
 import ../tracing/mesh { Mesh }
 import ../tracing/paths { Paths }
 import ../tracing/shapes { Line, Point }
@@ -11,8 +12,15 @@ import ./laws { Pairing, follows, follows_up_to, is_shortcut }
 import ./loops
 import ./obstacles { Obstacles }
 
-// Returns what's left of each path's line. A loop that's too small has no points.
-pub fn lines(mesh: Mesh, paths: Paths, tolerance: F64, least_area: F64) -> List<Line> {
+// Returns what's left of each path's line. A loop that's too small has no points. The lines are
+// on the grid, but will also stay apart on the chart's map, if there is one.
+pub fn lines(
+  mesh: Mesh,
+  paths: Paths,
+  tolerance: F64,
+  least_area: F64,
+  chart: Chart? = none,
+) -> List<Line> {
   claim Pairing { whole: paths.lines, thinned: result }.is_valid(tolerance, least_area)
 
   is_small = loops.find_small(mesh, paths, least_area)
@@ -22,7 +30,7 @@ pub fn lines(mesh: Mesh, paths: Paths, tolerance: F64, least_area: F64) -> List<
 
   if tolerance == 0.0 { return thinned }
 
-  var obstacles = Obstacles.new(thinned, mesh.rim)
+  var obstacles = Obstacles.new(thinned, mesh.rim, chart)
   for index, line in paths.lines {
     if not is_small[index] {
       thinned[index].points = thin(line, index, tolerance, edit obstacles)
