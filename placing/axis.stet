@@ -32,7 +32,12 @@ pub fn Axis.nearest(self, cells: F64) -> Int {
 
 pub fn Axis.coordinate(self, ticks: Int) -> F64 { F64(ticks) * @tick }
 
-// How many ticks a point may be moved from its nearest.
-pub fn Axis.slack(self) -> Int {
-  (@step.abs() / @tick * most_shift).to_int() else panic("a step has at most 2^53 ticks")
+pub fn Axis.cells_per_tick(self) -> F64 { @tick / @step.abs() }
+
+// Converts a move of less than a cell, rounding toward zero.
+pub fn Axis.ticks_in(self, cells: F64) -> Int {
+  (@step / @tick * cells).to_int() else panic("a step has at most 2^53 ticks")
 }
+
+// How many ticks a point may be moved from its nearest.
+pub fn Axis.slack(self) -> Int { @ticks_in(most_shift).abs() }

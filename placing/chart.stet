@@ -4,10 +4,14 @@
 // loops collapse. Crossings are shifted as needed to stay strictly between their edge's samples,
 // and in order. Rows and columns stay straight, so that keeps all unthinned lines apart.
 
+part settle
+
+import arrays
 import ../thinning/exact { Vector }
 import ../tracing/mesh { Crossing }
 import ../tracing/shapes { Band, Line, Point }
 import ./axis { Axis }
+import ./turns { Turn }
 
 pub type Chart {
   pub readonly x: Axis,
@@ -17,11 +21,12 @@ pub type Chart {
   shifts: Map<Vector, Vector> = Map(),
 }
 
+// Crossings are kept `room` cells apart where the slack allows that, and always at least a tick.
 // Returns none if some edge has too many crossings close together to part them within the slack.
-pub fn Chart.of(x: Axis, y: Axis, crossings: [Crossing]) -> Chart? {
+pub fn Chart.of(x: Axis, y: Axis, crossings: [Crossing], room: F64 = 0.0) -> Chart? {
   var chart = Chart { x, y }
   for run in crossings.chunks_by(crossing => edge_under(crossing.point)) {
-    if not chart.spread(run) { return none }
+    if not chart.spread(run, room) { return none }
   }
 
   chart
@@ -34,35 +39,39 @@ fn edge_under(point: Point) -> (Point, Point) {
 
 // Moves the crossings of one edge off its samples and off each other. They're in order, one way or
 // the other. Returns false if one would have to move too far.
-fn Chart.spread(edit self, run: [Crossing]) -> Bool {
+fn Chart.spread(edit self, run: [Crossing], room: F64) -> Bool {
   (first, last) = (run[0].point, run[run.size - 1].point)
   (start, end) = edge_under(first)
-  is_upright = start.x == end.x
+  is_upright = is_on_column(first)
   axis = if is_upright { @y } else { @x }
 
   // Times this, ticks rise along the run.
   sign = if (first.x <= last.x and first.y <= last.y) == (axis.step > 0.0) { 1 } else { -1 }
   a = sign * axis.nearest(along(start, is_upright))
   b = sign * axis.nearest(along(end, is_upright))
-  if (b - a).abs() <= run.size { return false }
+  gap = max(1, min(axis.ticks_in(room).abs(), axis.slack() / (2 * run.size)))
+  if (b - a).abs() < (run.size + 1) * gap { return false }
 
   var previous = min(a, b)
   for i, crossing in run {
     wanted = sign * axis.nearest(along(crossing.point, is_upright))
-    last_with_room = max(a, b) - (run.size - i)
-    previous = min(max(wanted, previous + 1), last_with_room)
+    last_with_room = max(a, b) - (run.size - i) * gap
+    previous = min(max(wanted, previous + gap), last_with_room)
     shift = sign * (previous - wanted)
     if shift == 0 { continue }
     if shift.abs() > axis.slack() { return false }
-    @shifts[Vector.of(crossing.point)] = if is_upright {
-      Vector { x: 0, y: shift }
-    } else {
-      Vector { x: shift, y: 0 }
-    }
+    @set_shift(crossing.point, shift)
   }
 
   true
 }
+
+fn Chart.set_shift(edit self, crossing: Point, shift: Int) {
+  (x, y) = if is_on_column(crossing) { (0, shift) } else { (shift, 0) }
+  @shifts[Vector.of(crossing)] = Vector { x, y }
+}
+
+fn is_on_column(point: Point) -> Bool { point.x == point.x.floor() }
 
 fn along(point: Point, is_upright: Bool) -> F64 {
   if is_upright { point.y } else { point.x }
@@ -79,10 +88,12 @@ fn Chart.point(self, point: Point) -> Point {
   Point { x: @x.coordinate(at.x), y: @y.coordinate(at.y) }
 }
 
+fn Chart.is_mirrored(self) -> Bool { (@x.step < 0.0) != (@y.step < 0.0) }
+
 // A mirror image swaps left and right, so there the path is turned round.
 fn Chart.place_path(self, edit points: List<Point>) {
   for edit point in points { point = @point(point) }
-  if (@x.step < 0.0) != (@y.step < 0.0) { points.reverse() }
+  if @is_mirrored() { points.reverse() }
 }
 
 pub fn Chart.place_lines(self, edit lines: List<Line>) {

@@ -26,3 +26,21 @@ test "a great many levels are refused only if they're crowded together" {
   expect ticks_along(levels, 20_000.0, high_x, 0.02) is not none
   expect ticks_along(levels, 1e300, high_x, 0.02) is none
 }
+
+// But for rounding, the line from (0.5, 2) to (3, 4/3) would go through (2, 1.6).
+test "a turn that rounding has undone is settled" {
+  rows: [Str; 3] = ["0111", "0650", "1306"]
+  mesh = Mesh.new(4, 3, Levels.new([2.0]), (x, y) => rows[y][x].to_digit(10).map(n => F64(n)))
+  turn = Turn.if_slight(
+    Vector.of(Point { x: 0.5, y: 2.0 }),
+    Vector.of(Point { x: 3.0, y: 1.33333333209157 }),
+    Vector.of(Point { x: 2.0, y: 1.6000000014901161 }),
+  ) else panic("it's slight")
+
+  east = Axis.of(5e5, 0.02, 4) else panic("the axis was refused")
+  north = Axis.of(9e6, -0.02, 3) else panic("the axis was refused")
+  var chart = Chart.of(east, north, mesh.crossings) else panic("there's room")
+  expect not chart.keeps(turn)
+  expect chart.settle([turn], mesh.crossings)
+  expect chart.keeps(turn)
+}

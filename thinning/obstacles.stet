@@ -9,18 +9,27 @@
 // times between each two neighbours there that aren't its own. To check that takes a step for each
 // point of the stretch, however large the area is, and however many lines are near.
 //
-// On a map, the rows and columns have the same points in the same order. But rounding can put one
-// on the other side of a shortcut, so a shortcut has to be clear there too.
+// On a map, the rows and columns have the same points in the same order. So a shortcut is clear
+// there too, as long as the neighbours of its stretch stay on the same side of it.
 
 import ../placing/chart { Chart }
+import ../placing/turns { Turn }
 import ../tracing/mesh { RimEdge }
 import ../tracing/shapes { Line }
 import ../tracing/spacing { steps }
 import ./exact { Vector }
 
+// What to do about a shortcut that's only just clear on the grid. `check` blocks it unless it's
+// clear on that map too.
+pub type CloseCalls = ignore | note | check(Chart)
+
 // Each line's posts are together and in order, from its index in `starts`. The rim's come last.
-// If there's a map, `on_map` has each post's ticks.
-pub type Obstacles { posts: List<Post>, starts: List<Size>, on_map: List<Vector>? }
+pub type Obstacles {
+  posts: List<Post>,
+  starts: List<Size>,
+  close_calls: CloseCalls,
+  pub readonly noted: List<Turn> = [],
+}
 
 // A point, and its neighbours on its row or column. Both of those begin and end at the rim. Once a
 // post is dropped, following `before` still leads to the nearest that's kept.
@@ -31,7 +40,7 @@ pub data Stretch { first: Size, last: Size }
 
 fn Stretch.passes(self, post: Size) -> Bool { @first < post < @last }
 
-pub fn Obstacles.new(lines: [Line], rim: [RimEdge], chart: Chart? = none) -> Obstacles {
+pub fn Obstacles.new(lines: [Line], rim: [RimEdge], close_calls: CloseCalls) -> Obstacles {
   var rows = List.filled(rim.map(edge => edge.y + 1).max() else 0, List<Entry>())
   var columns = List.filled(rim.map(edge => edge.x + 1).max() else 0, List<Entry>())
   var posts = List<Post>(), starts = List<Size>()
@@ -57,8 +66,7 @@ pub fn Obstacles.new(lines: [Line], rim: [RimEdge], chart: Chart? = none) -> Obs
     posts.grow_by(2, Post { at })
   }
 
-  on_map = chart.map(given => posts.map(post => given.ticks(post.at.point())))
-  var obstacles = Obstacles { posts, starts, on_map }
+  var obstacles = Obstacles { posts, starts, close_calls }
   for edit row in rows { obstacles.link_in_order(edit row) }
   for edit column in columns { obstacles.link_in_order(edit column) }
   obstacles
@@ -96,7 +104,8 @@ pub fn Obstacles.try_shortcut(edit self, stretch: Stretch) -> Outcome {
     restored.push(post)
   }
 
-  if (@find_enclosed(stretch) else @find_along(stretch)) is some(posts) {
+  if (@find_enclosed(stretch) else @find_along(stretch) else @review_close_calls(stretch))
+      is some(posts) {
     for post in reverse restored { @drop_post(post) }
     return :blocked(posts)
   }
@@ -108,26 +117,19 @@ pub fn Obstacles.try_shortcut(edit self, stretch: Stretch) -> Outcome {
 // Returns two neighbours that the stretch and its shortcut pass between an odd number of times.
 // Where it's the shortcut that makes it odd, there's another such pair on that row or column.
 fn Obstacles.find_enclosed(self, stretch: Stretch) -> [Size; 2]? {
+  ends = [@posts[stretch.first].at, @posts[stretch.last].at]
   for post in stretch.first + 1..stretch.last {
     before = @posts[post].before
     if stretch.passes(before) { continue }
 
     var after = @posts[post].after, is_odd = true
     while stretch.passes(after) { (after, is_odd) = (@posts[after].after, not is_odd) }
-    if is_odd and not @goes_between(stretch, before, after) { return [before, after] }
+    if is_odd and not goes_between(ends, [@posts[before].at, @posts[after].at]) {
+      return [before, after]
+    }
   }
 
   none
-}
-
-fn Obstacles.goes_between(self, stretch: Stretch, before: Size, after: Size) -> Bool {
-  Stretch { first, last } = stretch
-  if not goes_between([@posts[first].at, @posts[last].at], [@posts[before].at, @posts[after].at]) {
-    return false
-  }
-
-  ticks = @on_map else return true
-  goes_between([ticks[first], ticks[last]], [ticks[before], ticks[after]])
 }
 
 // Whether a shortcut ends at one of two points, or heads strictly between them. It needn't get
@@ -150,6 +152,23 @@ fn Obstacles.find_along(self, stretch: Stretch) -> [Size; 2]? {
     if @posts[post].at == to { return none }
     if not stretch.passes(post) { return [post, post] }
   }
+}
+
+// Takes a shortcut that's clear on the grid. If the map puts a post in its way, returns that twice.
+fn Obstacles.review_close_calls(edit self, stretch: Stretch) -> [Size; 2]? {
+  if @close_calls is :ignore { return none }
+
+  (from, to) = (@posts[stretch.first].at, @posts[stretch.last].at)
+  for post in stretch.first + 1..stretch.last {
+    for other in [@posts[post].before, @posts[post].after] {
+      if stretch.passes(other) { continue }
+      turn = Turn.if_slight(from, to, @posts[other].at) else continue
+      if @close_calls is :note { @noted.push(turn) }
+      if @close_calls is :check(map) and not map.keeps(turn) { return [other, other] }
+    }
+  }
+
+  none
 }
 
 fn Obstacles.drop_post(edit self, post: Size) {

@@ -9,8 +9,12 @@ fn taken(rows: [Str], shortcuts: [(Size, Size, Size)], axes: (Axis, Axis)? = non
   levels = Levels.new([2.0])
   mesh =
     Mesh.new(rows[0].size, rows.size, levels, (x, y) => rows[y][x].to_digit(10).map(n => F64(n)))
-  chart = axes.map(((x, y)) => Chart.of(x, y, mesh.crossings) else panic("there's room"))
-  var obstacles = Obstacles.new(Paths.new(mesh, levels).lines, mesh.rim, chart)
+  close_calls: CloseCalls = match axes {
+    none => :ignore
+    some((x, y)) => :check(Chart.of(x, y, mesh.crossings) else panic("there's room"))
+  }
+
+  var obstacles = Obstacles.new(Paths.new(mesh, levels).lines, mesh.rim, close_calls)
   shortcuts.map(((line, from, to)) => {
     obstacles.try_shortcut(obstacles.stretch(line, from, to)) is :taken
   })

@@ -4,33 +4,56 @@
 // way of its shortcut. Shortcuts are taken one at a time, and the map is valid after each.
 
 import ../placing/chart { Chart }
+import ../placing/turns { Turn }
 import ../tracing/mesh { Mesh }
 import ../tracing/paths { Paths }
 import ../tracing/shapes { Line, Point }
 import ./exact { Reach }
 import ./laws { Pairing, follows, follows_up_to, is_shortcut }
 import ./loops
-import ./obstacles { Obstacles }
+import ./obstacles { CloseCalls, Obstacles }
 
-// Returns what's left of each path's line. A loop that's too small has no points. The lines are
-// on the grid, but will also stay apart on the chart's map, if there is one.
-pub fn lines(
+// Returns what's left of each path's line. A loop that's too small has no points.
+pub fn lines(mesh: Mesh, paths: Paths, tolerance: F64, least_area: F64) -> List<Line> {
+  claim Pairing { whole: paths.lines, thinned: result }.is_valid(tolerance, least_area)
+
+  thin_all(mesh, paths, tolerance, least_area, :ignore).0
+}
+
+// Returns the same lines, and adjusts a chart so that they stay apart on its map. Where it can't,
+// the lines do without the shortcuts that aren't clear there.
+pub fn lines_for_map(
   mesh: Mesh,
   paths: Paths,
   tolerance: F64,
   least_area: F64,
-  chart: Chart? = none,
+  edit map: Chart,
 ) -> List<Line> {
   claim Pairing { whole: paths.lines, thinned: result }.is_valid(tolerance, least_area)
+
+  (thinned, noted) = thin_all(mesh, paths, tolerance, least_area, :note)
+  if map.settle(noted, mesh.crossings) { return thinned }
+  thin_all(mesh, paths, tolerance, least_area, :check(map)).0
+}
+
+// Returns the lines, and any close calls that were noted.
+fn thin_all(
+  mesh: Mesh,
+  paths: Paths,
+  tolerance: F64,
+  least_area: F64,
+  close_calls: CloseCalls,
+) -> (List<Line>, List<Turn>) {
+  claim Pairing { whole: paths.lines, thinned: result.0 }.is_valid(tolerance, least_area)
 
   is_small = loops.find_small(mesh, paths, least_area)
   var thinned = List.filled_by(paths.lines.size, i => {
     if is_small[i] { Line { level: paths.lines[i].level, points: [] } } else { paths.lines[i] }
   })
 
-  if tolerance == 0.0 { return thinned }
+  if tolerance == 0.0 { return (thinned, []) }
 
-  var obstacles = Obstacles.new(thinned, mesh.rim, chart)
+  var obstacles = Obstacles.new(thinned, mesh.rim, close_calls)
   for index, line in paths.lines {
     if not is_small[index] {
       thinned[index].points = thin(line, index, tolerance, edit obstacles)
@@ -45,7 +68,7 @@ pub fn lines(
     prove follows_up_to(thinned[index].points, [0, last], points, last, tolerance)
   }
 
-  thinned
+  (thinned, obstacles.noted)
 }
 
 // A point that will be kept, and how many splits made the stretch that ends there.
