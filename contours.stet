@@ -3,6 +3,8 @@
 
 pub module
 
+import ./placing/axis { Axis }
+import ./placing/chart { Chart }
 import ./thinning/laws { are_remaining, are_thinned, are_thinned_bands }
 import ./thinning/thin
 import ./tracing/bands
@@ -65,6 +67,23 @@ ThinningProblem is Shown {
     match self {
       :bad_tolerance => "the tolerance has to be finite, and 0 or more"
       :bad_least_area => "the least area has to be finite, and 0 or more"
+    }
+  }
+}
+
+// Where a grid is on a map. Its point (x, y) goes to (origin.x + x * step_x, origin.y + y *
+// step_y). If its first row is the northernmost, step_y is negative.
+pub data Placement { origin: Point, step_x: F64, step_y: F64 }
+
+pub type PlacementProblem = bad_placement | levels_too_crowded
+
+PlacementProblem is Shown {
+  fn text(self) -> Text {
+    match self {
+      :bad_placement =>
+        "the grid's corners and steps have to be finite, and each step's size at least 1e-300 and "
+          + "at least 1e-11 of the corners' coordinates"
+      :levels_too_crowded => "too many lines are too close together for the map to keep them apart"
     }
   }
 }
@@ -231,6 +250,51 @@ pub fn lines_thinned<E>(
   remaining_by_level(thin.lines(mesh, paths, thinning.tolerance, thinning.least_area))
 }
 
+// Returns what `trace_thinned` does, in a map's coordinates, and wound the same way there whatever
+// the steps' signs. The thinning is still in cells, and `Thinning {}` thins nothing.
+pub fn trace_placed<E>(
+  width: Int,
+  height: Int,
+  levels: [F64],
+  placement: Placement,
+  thinning: Thinning,
+  sample: fn(Int, Int) -> F64? fails E,
+) -> Contours fails PlacementProblem | ThinningProblem | Problem | E {
+  check_thinning(thinning)
+  sorted = checked_levels(levels)
+  (x, y) = checked_axes(width, height, placement)
+  mesh = checked_mesh(width, height, sorted, sample)
+  paths = Paths.new(mesh, sorted)
+  var map = Chart.of(x, y, mesh.crossings) else fail PlacementProblem.levels_too_crowded
+  thinned = thin.lines_for_map(mesh, paths, thinning.tolerance, thinning.least_area, edit map)
+  var filled = bands.fill(mesh, paths, sorted, thinned)
+  var remaining = remaining_by_level(thinned)
+  map.place_bands(edit filled)
+  map.place_lines(edit remaining)
+  Contours { lines: remaining, bands: filled }
+}
+
+// Returns the same lines as `trace_placed`, and saves the time and memory that the bands take.
+pub fn lines_placed<E>(
+  width: Int,
+  height: Int,
+  levels: [F64],
+  placement: Placement,
+  thinning: Thinning,
+  sample: fn(Int, Int) -> F64? fails E,
+) -> List<Line> fails PlacementProblem | ThinningProblem | Problem | E {
+  check_thinning(thinning)
+  sorted = checked_levels(levels)
+  (x, y) = checked_axes(width, height, placement)
+  mesh = checked_mesh(width, height, sorted, sample)
+  paths = Paths.new(mesh, sorted)
+  var map = Chart.of(x, y, mesh.crossings) else fail PlacementProblem.levels_too_crowded
+  thinned = thin.lines_for_map(mesh, paths, thinning.tolerance, thinning.least_area, edit map)
+  var remaining = remaining_by_level(thinned)
+  map.place_lines(edit remaining)
+  remaining
+}
+
 fn remaining_by_level(take thinned: List<Line>) -> List<Line> {
   claim are_remaining(result, old thinned) and are_by_level(result)
 
@@ -283,6 +347,21 @@ fn checked_levels(levels: [F64]) -> Levels fails Problem {
   Levels.new(levels)
 }
 
+fn check_size(width: Int, height: Int) fails Problem {
+  if not (0 <= width <= max_side and 0 <= height <= max_side) {
+    fail Problem.size_out_of_range(width, height)
+  }
+}
+
+// The size comes first, so that a good placement isn't blamed for a bad one.
+fn checked_axes(width: Int, height: Int, placement: Placement) -> (Axis, Axis)
+    fails PlacementProblem | Problem {
+  check_size(width, height)
+  x = Axis.of(placement.origin.x, placement.step_x, width) else fail PlacementProblem.bad_placement
+  y = Axis.of(placement.origin.y, placement.step_y, height) else fail PlacementProblem.bad_placement
+  (x, y)
+}
+
 fn checked_mesh<E>(
   width: Int,
   height: Int,
@@ -301,10 +380,7 @@ fn checked_mesh<E>(
     succeeds == are_usable(width, height, sample)
   }
 
-  if not (0 <= width <= max_side and 0 <= height <= max_side) {
-    fail Problem.size_out_of_range(width, height)
-  }
-
+  check_size(width, height)
   Mesh.new(width, height, levels, (x, y) => {
     value = try sample(x, y)
     if not value.is_finite() { fail NotFinite { x, y } }

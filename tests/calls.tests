@@ -1,8 +1,11 @@
 // What the calls all owe their caller: how they ask for samples, and what they refuse.
 
-import contours { Line, Problem, Thinning, ThinningProblem }
+import contours { Line, Placement, PlacementProblem, Problem, Thinning, ThinningProblem }
+import ./grids { placement_of }
 
-type Call = trace | lines | trace_thinned | lines_thinned
+type Call = trace | lines | trace_thinned | lines_thinned | trace_placed | lines_placed
+
+const north_up = placement_of((1000.0, 2000.0), (10.0, -10.0))
 
 fn Call.run<E>(
   self,
@@ -11,12 +14,15 @@ fn Call.run<E>(
   levels: [F64],
   sample: fn(Int, Int) -> F64? fails E,
   thinning: Thinning = Thinning { tolerance: 0.5, least_area: 1.0 },
-) -> List<Line> fails ThinningProblem | Problem | E {
+  placement: Placement = north_up,
+) -> List<Line> fails PlacementProblem | ThinningProblem | Problem | E {
   match self {
     :trace => contours.trace(width, height, levels, sample).lines
     :lines => contours.lines(width, height, levels, sample)
     :trace_thinned => contours.trace_thinned(width, height, levels, thinning, sample).lines
     :lines_thinned => contours.lines_thinned(width, height, levels, thinning, sample)
+    :trace_placed => contours.trace_placed(width, height, levels, placement, thinning, sample).lines
+    :lines_placed => contours.lines_placed(width, height, levels, placement, thinning, sample)
   }
 }
 
@@ -45,9 +51,30 @@ fn no_sample(_x: Int, _y: Int) -> F64? { panic("a sample was asked for") }
 
 test "a bad thinning is refused before any sample is asked for" {
   bad = each(-1.0, -5e-324, F64.nan(), F64.infinity(), -F64.infinity())
-  call = each(Call.trace_thinned, Call.lines_thinned)
+  call = each(Call.trace_thinned, Call.lines_thinned, Call.trace_placed, Call.lines_placed)
   expect call.run(2, 2, [], no_sample, Thinning { tolerance: bad }) fails :bad_tolerance
   expect call.run(2, 2, [], no_sample, Thinning { least_area: bad }) fails :bad_least_area
+}
+
+test "a bad placement is refused before any sample is asked for" {
+  (nan, infinity) = (F64.nan(), F64.infinity())
+  (origin, step) = if each(true, false) {
+    (0.0, each(0.0, -0.0, nan, infinity, -infinity, 1e308, -1e308, 5e-324))
+  } else {
+    (each(nan, infinity, -infinity, 1e12), 1.0)
+  }
+
+  placement =
+    each(placement_of((origin, 0.0), (step, 1.0)), placement_of((0.0, origin), (1.0, step)))
+  call = each(Call.trace_placed, Call.lines_placed)
+  expect call.run(3, 3, [20.0], no_sample, placement: placement) fails :bad_placement
+}
+
+test "each axis's far end is found from its own side" {
+  (call, wide) =
+    (each(Call.trace_placed, Call.lines_placed), placement_of((0.0, 0.0), (1e308, 1.0)))
+  expect call.run(3, 2, [], no_sample, placement: wide) fails :bad_placement
+  expect call.run(2, 3, [0.5], (x, _) => F64(x), placement: wide).size == 1
 }
 
 test "a level that isn't finite is refused" {
@@ -85,4 +112,9 @@ test "a refusal says what was wrong" {
   expect "{Problem.level_not_finite(3)}" == "the level at index 3 isn't finite"
   expect "{ThinningProblem.bad_tolerance}" == "the tolerance has to be finite, and 0 or more"
   expect "{ThinningProblem.bad_least_area}" == "the least area has to be finite, and 0 or more"
+  expect "{PlacementProblem.bad_placement}"
+    == "the grid's corners and steps have to be finite, and each step's size at least 1e-300 and "
+      + "at least 1e-11 of the corners' coordinates"
+  expect "{PlacementProblem.levels_too_crowded}"
+    == "too many lines are too close together for the map to keep them apart"
 }

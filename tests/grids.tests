@@ -1,6 +1,6 @@
 // Grids for the tests to trace.
 
-import contours { Contours, Line, Point, Thinning }
+import contours { Contours, Line, Placement, Point, Thinning }
 import random
 
 pub data Grid { width: Size, height: Size, samples: List<F64?> }
@@ -37,6 +37,19 @@ pub fn Grid.trace(self, levels: [F64]) -> Contours {
 
 pub fn Grid.thinned(self, levels: [F64], thinning: Thinning) -> Contours {
   contours.trace_thinned(@width, @height, levels, thinning, (x, y) => @at(x, y))
+}
+
+pub fn Grid.placed(
+  self,
+  levels: [F64],
+  placement: Placement,
+  thinning: Thinning = Thinning {},
+) -> Contours {
+  contours.trace_placed(@width, @height, levels, placement, thinning, (x, y) => @at(x, y))
+}
+
+pub fn placement_of(origin: (F64, F64), step: (F64, F64)) -> Placement {
+  Placement { origin: Point { x: origin.0, y: origin.1 }, step_x: step.0, step_y: step.1 }
 }
 
 pub fn path_text(points: [Point]) -> Text { points.map(point => "{point.x},{point.y}").join(" ") }

@@ -53,7 +53,7 @@ fn is_small(grid: Grid, line: Line, least_area: F64) -> Bool {
 fn rim_of(grid: Grid) -> List<Segment> { grid.trace([]).bands[0].polygons.flat_map(boundary) }
 
 // Whether a line meets the rim only at its two ends.
-fn is_clear_of_rim(points: [Point], rim: [Segment]) -> Bool {
+pub fn is_clear_of_rim(points: [Point], rim: [Segment]) -> Bool {
   segments = segments_of(points)
   for i, segment in segments {
     for edge in rim {
@@ -102,7 +102,7 @@ fn without(band: Band, dropped: Set<Exact>) -> Band {
   Band { ..band, polygons }
 }
 
-type Choice = Int where 0 <= it < 6
+pub type Choice = Int where 0 <= it < 6
 
 test "thinned lines and bands follow the rules" (recipe: Recipe, tolerance: Choice, area: Choice) {
   set_time_limit(120s)

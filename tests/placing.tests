@@ -1,0 +1,115 @@
+// Examples of results in map coordinates.
+
+import contours { Contours, Point, Thinning }
+import ./bands { hole_counts }
+import ./grids { Grid, path_text, placement_of }
+
+const peak = Grid { width: 3, height: 3, samples: [0.0, 0.0, 0.0, 0.0, 40.0, 0.0, 0.0, 0.0, 0.0] }
+const slope = Grid.of(["04", "04"])
+const slope_with_gap = Grid.of(["04.", "044"])
+const shore = Grid.of(["00000", "44244"])
+
+// This is negative if the ring runs clockwise.
+fn area(ring: [Point]) -> F64 {
+  var sum = 0.0
+  for i in 1..ring.size {
+    sum += (ring[i - 1].x - ring[i].x) * ((ring[i - 1].y - ring[0].y) + (ring[i].y - ring[0].y))
+  }
+
+  sum / 2.0
+}
+
+fn areas(traced: Contours) -> List<F64> {
+  traced.bands.map(band => {
+    band.polygons.sum(polygon => area(polygon.outline) + polygon.holes.sum(hole => area(hole)))
+  })
+}
+
+test "a peak's loop runs counterclockwise, whichever way the rows go" {
+  (step_y, expected) = each(
+    (10.0, "1010,2005 1015,2010 1010,2015 1005,2010 1010,2005"),
+    (-10.0, "1010,1995 1005,1990 1010,1985 1015,1990 1010,1995"),
+  )
+
+  traced = peak.placed([20.0], placement_of((1000.0, 2000.0), (10.0, step_y)))
+  expect traced.lines.map(line => path_text(line.points)) == [expected]
+  expect areas(traced) == [350.0, 50.0] and hole_counts(traced.bands) == [[1], [0]]
+}
+
+test "a north-up outline runs counterclockwise, and its hole clockwise" {
+  lower = peak.placed([20.0], placement_of((1000.0, 2000.0), (10.0, -10.0))).bands[0].polygons[0]
+  expect lower.outline.all(point => max((point.x - 1010.0).abs(), (point.y - 1990.0).abs()) == 10.0)
+  expect area(lower.outline) == 400.0 and area(lower.holes[0]) == -50.0
+}
+
+test "higher ground is on a line's left, whatever the steps' signs" {
+  (step, expected) = each(
+    ((8.0, 2.0), "102,52 102,50"),
+    ((8.0, -2.0), "102,50 102,48"),
+    ((-8.0, 2.0), "98,50 98,52"),
+    ((-8.0, -2.0), "98,48 98,50"),
+  )
+
+  traced = slope.placed([1.0], placement_of((100.0, 50.0), step))
+  expect path_text(traced.lines[0].points) == expected and areas(traced) == [4.0, 12.0]
+}
+
+test "a one-second tile's bands stop at its gap" {
+  second = 1.0 / 3600.0
+  traced = slope_with_gap.placed([1.0], placement_of((-120.0, 38.0), (second, -second)))
+  [from, to] = traced.lines[0].points else panic("the line has two points")
+  expect from.x.is_near(-120.0 + 0.25 * second, 1e-13) and to.x == from.x
+  expect from.y == 38.0 and to.y == 38.0 - second
+  for band in traced.bands {
+    expect band.polygons.all(polygon => polygon.outline.all(point => point.x <= -120.0 + second))
+  }
+}
+
+test "the tolerance is in cells" {
+  placement = placement_of((500_000.0, 4_000_000.0), (30.0, -20.0))
+  straight = shore.placed([1.0], placement, Thinning { tolerance: 0.3 })
+  expect path_text(straight.lines[0].points) == "500120,3999995 500000,3999995"
+  expect areas(straight) == [600.0, 1800.0]
+
+  bent = shore.placed([1.0], placement, Thinning { tolerance: 0.2 })
+  expect path_text(bent.lines[0].points) == "500120,3999995 500060,3999990 500000,3999995"
+
+  (tolerance, expected) = each((0.3, straight.lines), (0.2, bent.lines))
+  expect expected == contours.lines_placed(
+    5,
+    2,
+    [1.0],
+    placement,
+    Thinning { tolerance },
+    (x, y) => shore.at(x, y),
+  )
+}
+
+test "the least area is in cells" {
+  placement = placement_of((1000.0, 2000.0), (10.0, each(10.0, -10.0)))
+  expect peak.placed([20.0], placement, Thinning { least_area: 0.4 }).lines.size == 1
+
+  flat = peak.placed([20.0], placement, Thinning { least_area: 0.6 })
+  expect flat.lines.is_empty() and areas(flat) == [400.0, 0.0]
+  expect hole_counts(flat.bands) == [[0], []]
+}
+
+test "the grid's own placement changes nothing" {
+  (grid, level) = each((peak, 20.0), (slope, 1.0), (slope_with_gap, 1.0), (shore, 1.0))
+  own = placement_of((0.0, 0.0), (1.0, 1.0))
+  thinning = Thinning { tolerance: each(0.0, 0.2, 0.3), least_area: each(0.0, 0.4, 0.6) }
+  expect grid.placed([level], own) == grid.trace([level])
+  expect grid.placed([level], own, thinning) == grid.thinned([level], thinning)
+}
+
+test "a peak that's exactly on a level keeps its tiny loop in a drone survey" {
+  traced = peak.placed([40.0], placement_of((833_000.0, 9_999_000.0), (0.02, each(0.02, -0.02))))
+  expect area(traced.lines[0].points) > 0.0 and area(traced.bands[0].polygons[0].holes[0]) < 0.0
+}
+
+test "a drone survey has room for 10,000 lines at the top of a cliff, but not for 11,000" {
+  cliff = Grid { width: 2, height: 2, samples: [-3.4e38, 2e4, -3.4e38, 2e4] }
+  placement = placement_of((1e7, 1e7), (0.02, -0.02))
+  expect cliff.placed(List.filled_by(10_000, i => F64(i)), placement).lines.size == 10_000
+  expect cliff.placed(List.filled_by(11_000, i => F64(i)), placement) fails :levels_too_crowded
+}

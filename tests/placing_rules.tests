@@ -1,0 +1,171 @@
+// Checks the rules on a map, in exact arithmetic on the F64s that the caller gets.
+
+import contours { Contours, Placement, Point, Polygon, Thinning }
+import ./band_rules { boundary, expect_valid, rings_of }
+import ./bands { hole_counts }
+import ./geometry { Exact, are_disjoint, double_area, segments_of, winding }
+import ./grids { Grid, Recipe, placement_of }
+import ./thinning_rules { Choice, is_clear_of_rim }
+
+data Setting { kind: Choice, flips_x: Bool, flips_y: Bool }
+
+fn Setting.placement(self) -> Placement {
+  (origin, (step_x, step_y)) = [
+    ((833_000.1, 9_999_000.3), (0.02, 0.02)),
+    ((500_000.0, 0.1), (0.02, 0.03)),          // This crosses the equator,
+    ((524_287.9, 8_388_607.9), (0.02, 0.02)),  // and this a power of two.
+    ((179.0, -89.0), (1.0 / 3600.0, 1.0 / 3600.0)),
+    ((1e-290, 1e300), (1e-298, 3e291)),
+    ((1e7, -1e7), (1.1e-4, 1.15e-4)),  // This is near the limit.
+  ][@kind]
+
+  placement_of(
+    origin,
+    (if @flips_x { -step_x } else { step_x }, if @flips_y { -step_y } else { step_y }),
+  )
+}
+
+fn paths_of(traced: Contours) -> List<List<Point>> {
+  traced.lines.map(line => line.points)
+    + traced.bands.flat_map(band => band.polygons.flat_map(rings_of))
+}
+
+fn expect_same_parts(placed: Contours, plain: Contours) {
+  expect placed.lines.map(line => (line.level, line.is_closed()))
+    == plain.lines.map(line => (line.level, line.is_closed()))
+  expect placed.bands.map(band => (band.lower, band.upper))
+    == plain.bands.map(band => (band.lower, band.upper))
+  expect hole_counts(placed.bands) == hole_counts(plain.bands)
+}
+
+// Each point of the grid has one place on the map, wherever it's used, and no two share one.
+fn expect_same_points(placed: Contours, plain: Contours, placement: Placement) {
+  Placement { origin, step_x, step_y } = placement
+  originals = paths_of(plain)
+  var places = Map<Exact, (u64, u64)>()
+  for i, path in paths_of(placed) {
+    expect path.size == originals[i].size
+    for k, point in if (step_x < 0.0) == (step_y < 0.0) { path } else { path.reversed() } {
+      original = originals[i][k]
+      bits = (point.x.bits(), point.y.bits())
+      expect ((point.x - origin.x) / step_x).is_near(original.x, 0.001)
+      expect ((point.y - origin.y) / step_y).is_near(original.y, 0.001)
+      expect places.get_or_insert(Exact.of(original), bits) == bits
+    }
+  }
+
+  expect Set.of(places.values()).size == places.size
+}
+
+// Powers of two that bring a map's coordinates into the range of ./geometry, and lose nothing.
+data Scale { x: Int, y: Int }
+
+fn Scale.of(grid: Grid, placement: Placement) -> Scale {
+  Placement { origin, step_x, step_y } = placement
+  x = max(origin.x.abs(), (origin.x + F64(grid.width - 1) * step_x).abs())
+  y = max(origin.y.abs(), (origin.y + F64(grid.height - 1) * step_y).abs())
+  Scale { x: 25 - x.frexp().1, y: 25 - y.frexp().1 }
+}
+
+fn Scale.path(self, points: [Point]) -> List<Point> {
+  points.map(point => Point { x: point.x.ldexp(@x), y: point.y.ldexp(@y) })
+}
+
+fn Scale.polygons(self, traced: Contours) -> List<Polygon> {
+  traced.bands.flat_map(band => band.polygons.map(polygon => {
+    Polygon { outline: @path(polygon.outline), holes: polygon.holes.map(hole => @path(hole)) }
+  }))
+}
+
+// Lines meet neither each other nor the rim, and valid polygons tile the known cells.
+fn expect_valid_map(grid: Grid, placed: Contours, placement: Placement) {
+  scale = Scale.of(grid, placement)
+  rim = scale.polygons(grid.placed([], placement)).flat_map(boundary)
+  lines = placed.lines.map(line => scale.path(line.points))
+  expect are_disjoint(lines.flat_map(points => segments_of(points)))
+  expect lines.all(points => is_clear_of_rim(points, rim))
+
+  polygons = scale.polygons(placed)
+  for polygon in polygons { expect_valid(polygon) }
+  boundaries = polygons.map(boundary)
+  expect boundaries.sum(segments => double_area(segments)) == double_area(rim)
+  for probe in Set.of(boundaries.flat_map(segments => segments.map(segment => segment.from))) {
+    turns = boundaries.map(segments => winding(segments, probe))
+    expect turns.all(count => count >= 0) and turns.sum() == winding(rim, probe)
+  }
+}
+
+test "a map has the grid's results, and they follow the rules there" (
+  recipe: Recipe,
+  setting: Setting,
+  choice: Choice,
+) {
+  set_time_limit(120s)
+  ((grid, levels), placement) = (recipe.make(), setting.placement())
+  thinning = Thinning {
+    tolerance: [0.5, 0.0, 3.0, 0.0, 1.0, 99.0][choice],
+    least_area: [0.0, 0.0, 0.0, 0.5, 0.125, 0.0][choice],
+  }
+
+  (placed, plain) = (grid.placed(levels, placement, thinning), grid.thinned(levels, thinning))
+  expect placed.lines == contours.lines_placed(
+    grid.width,
+    grid.height,
+    levels,
+    placement,
+    thinning,
+    (x, y) => grid.at(x, y),
+  )
+  expect_same_parts(placed, plain)
+  expect_valid_map(grid, placed, placement)
+
+  // Near the limit, there isn't always room to keep the grid's shortcuts (see NOTES.md).
+  if setting.kind < 5 or thinning.tolerance == 0.0 { expect_same_points(placed, plain, placement) }
+}
+
+fn cliffs(seed: u32, side: Int) -> Grid {
+  (grid, _) = Recipe {
+    seed,
+    width: side,
+    height: side,
+    values: :digits,
+    gap_percent: 15,
+    level_count: 1,
+  }.make()
+
+  Grid { ..grid, samples: grid.samples.map(sample => some(sample else -3.4e38)) }
+}
+
+// Samples on levels, and lines packed along cliffs, give many shortcuts that are only just clear.
+test "a drone survey's cliffs are thinned as on the grid" (
+  seed: u32,
+  flips_x: Bool,
+  flips_y: Bool,
+) {
+  set_time_limit(120s)
+  (grid, levels) = (cliffs(seed, 6), List.filled_by(8, i => F64(i) / 2.0))
+  (placement, thinning) =
+    (Setting { kind: 0, flips_x, flips_y }.placement(), Thinning { tolerance: 2.0 })
+  placed = grid.placed(levels, placement, thinning)
+  expect_valid_map(grid, placed, placement)
+  expect_same_points(placed, grid.thinned(levels, thinning), placement)
+}
+
+test "where a map has no room for the grid's shortcuts, lines keep other points and stay apart" {
+  (levels, thinning) = (List.filled_by(20, i => F64(i) / 5.0), Thinning { tolerance: 2.0 })
+  placement = Setting { kind: 5, flips_x: false, flips_y: each(false, true) }.placement()
+  grid = cliffs(u32(each(12, 19)), 5)
+  (placed, plain) = (grid.placed(levels, placement, thinning), grid.thinned(levels, thinning))
+  expect paths_of(placed).map(path => path.size) != paths_of(plain).map(path => path.size)
+  expect_same_parts(placed, plain)
+  expect_valid_map(grid, placed, placement)
+}
+
+test "the grid's own placement moves no point, however close together they are" (
+  recipe: Recipe,
+  choice: Choice,
+) {
+  ((grid, levels), thinning) = (recipe.make(), Thinning { tolerance: F64(choice) / 2.0 })
+  expect grid.placed(levels, placement_of((0.0, 0.0), (1.0, 1.0)), thinning)
+    == grid.thinned(levels, thinning)
+}
