@@ -51,9 +51,14 @@ pub fn textbook_count(points: [Point], tolerance: F64) -> Int {
 
 data Segment { from: Exact, to: Exact, is_rim: Bool }
 
+pub fn audit_apart(survey: Survey, lines: [Line]) {
+  known = Survey { ..survey, levels: [] }.trace().bands[0].polygons
+  audit_clear(lines, known.flat_map(polygon => [polygon.outline] + polygon.holes))
+}
+
 // No two segments may meet, unless one leads to the next, or a line ends on the rim from inside it.
 // Only those whose boxes share a square of some cells are compared.
-pub fn audit_apart(survey: Survey, lines: [Line]) {
+pub fn audit_clear(lines: [Line], rim: [List<Point>]) {
   var squares = Map<(Int, Int), List<Segment>>(), ends = Set<Exact>()
   for line in lines {
     file_segments(line.points, false, edit squares)
@@ -61,9 +66,7 @@ pub fn audit_apart(survey: Survey, lines: [Line]) {
     ends.extend([Exact.of(line.points[0]), Exact.of(line.points[line.points.size - 1])])
   }
 
-  for polygon in Survey { ..survey, levels: [] }.trace().bands[0].polygons {
-    for ring in [polygon.outline] + polygon.holes { file_segments(ring, true, edit squares) }
-  }
+  for ring in rim { file_segments(ring, true, edit squares) }
 
   for _, segments in squares {
     for i, a in segments {

@@ -1,0 +1,86 @@
+// Places a large survey with 2 cm cells where UTM's F64s are coarsest, and checks the result and
+// the time.
+
+import contours { Contours, Line, Placement, Point, Thinning }
+import ./audit/survey { Mismatch, Survey }
+import ./audit/terrains { rugged_ground }
+import ./audit/thinned { audit_clear }
+
+const origin = Point { x: 833_000.1, y: 9_999_000.3 }
+const placement = Placement { origin, step_x: 0.02, step_y: -0.02 }
+
+// A busy machine can spoil a measurement, but code that's too slow fails them all.
+const tries = 5
+
+fn ensure(holds: Bool, message: Str) {
+  if not holds { fail Mismatch { message } }
+}
+
+fn place(survey: Survey, thinning: Thinning) -> Contours {
+  contours.trace_placed(survey.width, survey.height, survey.levels, placement, thinning, (x, y) => {
+    survey.at(x, y)
+  })
+}
+
+fn rings_of(traced: Contours) -> List<List<Point>> {
+  traced.bands.flat_map(
+    band => band.polygons.flat_map(polygon => [polygon.outline] + polygon.holes)
+  )
+}
+
+fn check_points(paths: [List<Point>], originals: [List<Point>]) {
+  ensure(paths.map(path => path.size) == originals.map(path => path.size), "the points differ")
+  for i, path in paths {
+    for k, original in originals[i].reversed() {
+      (x, y) = ((path[k].x - origin.x) * 50.0, (origin.y - path[k].y) * 50.0)
+      ensure(x.is_near(original.x, 0.001) and y.is_near(original.y, 0.001), "a point is misplaced")
+    }
+  }
+}
+
+// Moves and enlarges part of the map to suit the audit, with no rounding.
+fn enlarged(points: [Point]) -> List<Point> {
+  points.map(point => Point { x: (point.x - 833_000.0) * 64.0, y: (point.y - 9_998_000.0) * 64.0 })
+}
+
+fn check_result(survey: Survey, thinning: Thinning) {
+  (placed, plain) = (place(survey, thinning), survey.thinned(thinning))
+  check_points(placed.lines.map(line => line.points), plain.lines.map(line => line.points))
+  check_points(rings_of(placed), rings_of(plain))
+
+  rim = rings_of(place(Survey { ..survey, levels: [] }, thinning))
+  audit_clear(
+    placed.lines.map(line => Line { level: line.level, points: enlarged(line.points) }),
+    rim.map(ring => enlarged(ring)),
+  )
+}
+
+fn seconds<E>(work: fn() -> Contours fails E) -> F64 {
+  start = Clock.monotonic()
+  _ = work()
+  (Clock.monotonic() - start).float_seconds()
+}
+
+fn is_fast_enough(survey: Survey, thinning: Thinning) -> Bool {
+  for _ in 0..tries {
+    plain = seconds(() => survey.thinned(thinning))
+    placed = seconds(() => place(survey, thinning))
+    Console.print("{plain.to_fixed(2)} s on the grid, {placed.to_fixed(2)} s on the map")
+    if placed <= 10.0 * plain { return true }
+  }
+
+  false
+}
+
+fn main() {
+  // Many samples are on a level. In half the rows, a marker for no data is left in, as a cliff.
+  ground = rugged_ground(1201)
+  survey = Survey.of(ground.width, ground.height, ground.levels, (x, y) => {
+    if 2 * y < ground.height { ground.at(x, y) } else { ground.at(x, y) else -3.4e38 }
+  })
+
+  for thinning in [Thinning {}, Thinning { tolerance: 2.0 }] {
+    check_result(survey, thinning)
+    ensure(is_fast_enough(survey, thinning), "placing is too slow")
+  }
+}
