@@ -3,8 +3,9 @@
 
 part of chart
 
-// This keeps the time in step with the number of turns.
+// The search gives up after this many rounds, or this many more tries than there are turns.
 const most_rounds = 100
+const spare_tries = 10_000
 
 // Whether a turn goes the same way on the map as on the grid, allowing for a mirror.
 pub fn Chart.keeps(self, turn: Turn) -> Bool {
@@ -21,9 +22,12 @@ pub fn Chart.settle(edit self, turns: [Turn], crossings: [Crossing]) -> Bool {
   if Chart.of(@x, @y, crossings, room: 8.0 * @stride()) is some(roomy) { self = roomy }
 
   indexes = find_corners(turns, crossings)
+  var tries = 0
   for _ in 0..most_rounds {
     wrong = turns.filter(turn => not @keeps(turn))
     if wrong.is_empty() { return true }
+    tries += wrong.size
+    if tries > turns.size + spare_tries { break }
     for turn in wrong {
       if not @keeps(turn) { @widen(turn, indexes, crossings) }
     }
