@@ -5,6 +5,7 @@ pub module
 
 import ./placing/axis { Axis }
 import ./placing/chart { Chart }
+import ./placing/laws as placing_laws { are_placed_bands, are_placed_lines, is_placeable }
 import ./thinning/laws { are_remaining, are_thinned, are_thinned_bands }
 import ./thinning/thin
 import ./tracing/bands
@@ -20,6 +21,7 @@ pub type Point = shapes.Point
 pub type Line = shapes.Line
 pub type Polygon = shapes.Polygon
 pub type Band = shapes.Band
+pub type Placement = shapes.Placement
 
 // Both lists go from the lowest level to the highest. There's one more band than there are distinct
 // levels, even if some have no polygons.
@@ -70,10 +72,6 @@ ThinningProblem is Shown {
     }
   }
 }
-
-// Where a grid is on a map. Its point (x, y) goes to (origin.x + x * step_x, origin.y + y *
-// step_y). If its first row is the northernmost, step_y is negative.
-pub data Placement { origin: Point, step_x: F64, step_y: F64 }
 
 pub type PlacementProblem = bad_placement | levels_too_crowded
 
@@ -260,18 +258,45 @@ pub fn trace_placed<E>(
   thinning: Thinning,
   sample: fn(Int, Int) -> F64? fails E,
 ) -> Contours fails PlacementProblem | ThinningProblem | Problem | E {
+  spec tolerance = thinning.tolerance
+  spec least_area = thinning.least_area
+  spec is_good =
+    is_amount(tolerance) and is_amount(least_area) and is_traceable(width, height, levels)
+  claim if succeeds { is_good }
+  claim if is_good and not is_placeable(placement, width, height) { fails :bad_placement }
+
+  // The rest are for a `sample` with no effects.
+  claim if is_good
+      and is_placeable(placement, width, height)
+      and are_usable(width, height, sample) {
+    succeeds or fails :levels_too_crowded
+  }
+
+  claim if succeeds {
+    any grid: Grid {
+      grid.has_levels(levels) and grid.has_samples(width, height, sample) and any plain: Contours {
+        are_thinned(plain.lines, grid, tolerance, least_area)
+          and are_thinned_bands(plain.bands, plain.lines, grid, tolerance, least_area)
+          and are_by_level(plain.lines)
+          and are_placed_lines(result.lines, plain.lines, placement)
+          and are_placed_bands(result.bands, plain.bands, placement)
+      }
+    }
+  }
+
   check_thinning(thinning)
   sorted = checked_levels(levels)
   (x, y) = checked_axes(width, height, placement)
   mesh = checked_mesh(width, height, sorted, sample)
   paths = Paths.new(mesh, sorted)
+  proof results.paths_are_contours(paths, mesh, paths.lines)
   var map = Chart.of(x, y, mesh.crossings) else fail PlacementProblem.levels_too_crowded
   thinned = thin.lines_for_map(mesh, paths, thinning.tolerance, thinning.least_area, edit map)
-  var filled = bands.fill(mesh, paths, sorted, thinned)
-  var remaining = remaining_by_level(thinned)
-  map.place_bands(edit filled)
-  map.place_lines(edit remaining)
-  Contours { lines: remaining, bands: filled }
+  filled = bands.fill(mesh, paths, sorted, thinned)
+  var traced = Contours { lines: remaining_by_level(thinned), bands: filled }
+  map.place_lines(edit traced.lines)
+  map.place_bands(edit traced.bands)
+  traced
 }
 
 // Returns the same lines as `trace_placed`, and saves the time and memory that the bands take.
@@ -283,11 +308,38 @@ pub fn lines_placed<E>(
   thinning: Thinning,
   sample: fn(Int, Int) -> F64? fails E,
 ) -> List<Line> fails PlacementProblem | ThinningProblem | Problem | E {
+  spec tolerance = thinning.tolerance
+  spec least_area = thinning.least_area
+  spec is_good =
+    is_amount(tolerance) and is_amount(least_area) and is_traceable(width, height, levels)
+  claim if succeeds { is_good }
+  claim if is_good and not is_placeable(placement, width, height) { fails :bad_placement }
+
+  // The rest are for a `sample` with no effects.
+  claim if is_good
+      and is_placeable(placement, width, height)
+      and are_usable(width, height, sample) {
+    succeeds or fails :levels_too_crowded
+  }
+
+  claim if succeeds {
+    any grid: Grid {
+      grid.has_levels(levels)
+        and grid.has_samples(width, height, sample)
+        and any plain: List<Line> {
+          are_thinned(plain, grid, tolerance, least_area)
+            and are_by_level(plain)
+            and are_placed_lines(result, plain, placement)
+        }
+    }
+  }
+
   check_thinning(thinning)
   sorted = checked_levels(levels)
   (x, y) = checked_axes(width, height, placement)
   mesh = checked_mesh(width, height, sorted, sample)
   paths = Paths.new(mesh, sorted)
+  proof results.paths_are_contours(paths, mesh, paths.lines)
   var map = Chart.of(x, y, mesh.crossings) else fail PlacementProblem.levels_too_crowded
   thinned = thin.lines_for_map(mesh, paths, thinning.tolerance, thinning.least_area, edit map)
   var remaining = remaining_by_level(thinned)

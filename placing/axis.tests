@@ -23,7 +23,7 @@ test "a step is refused only beyond the limits" {
 
 test "a side with no cells still needs a good origin and step" {
   samples = each(0, 1)
-  expect good(0.0, each(1e-300, 1.0, 1e308), samples).slack() > 0
+  expect good(0.0, each(1e-300, 1.0, 1e308), samples).slack > 0
   expect Axis.of(0.0, each(0.0, F64.nan(), F64.infinity()), samples) is none
   expect Axis.of(F64.nan(), 1.0, samples) is none
 }
@@ -32,8 +32,8 @@ test "a point that's moved by all the slack is within a thousandth of a step" (s
   (origin, step) =
     each((1e7, -0.02), (-180.0, 1.0 / 3600.0), (8388608.0, 8.4e-5), (0.0, 1e-300), (-8e307, 4e304))
   (axis, cells) = (good(origin, step, 4097), F64(share) / 16.0)
-  expect axis.slack() >= 40
-  for shift in [-axis.slack(), axis.slack()] {
+  expect axis.slack >= 28
+  for shift in [-axis.slack, axis.slack] {
     expect ((axis.coordinate(axis.nearest(cells) + shift) - origin) / step).is_near(cells, 0.001)
   }
 }

@@ -16,6 +16,8 @@ pub fn Chart.keeps(self, turn: Turn) -> Bool {
 
 // Returns whether the map now keeps all the turns. Either way, each edge's crossings stay in order.
 pub fn Chart.settle(edit self, turns: [Turn], crossings: [Crossing]) -> Bool {
+  claim identical(@x, old @x) and identical(@y, old @y)
+
   if turns.all(turn => @keeps(turn)) { return true }
 
   // Crossings that are only a tick apart would be in each other's way.
@@ -79,7 +81,7 @@ fn Chart.slide(edit self, crossings: [Crossing], index: Size, cells: F64) {
   is_upright = is_on_column(point)
   axis = if is_upright { @y } else { @x }
   (nearest, now) = (axis.nearest(along(point, is_upright)), @ticks_along(point, is_upright))
-  var wanted = (now + axis.ticks_in(cells)).clamp(nearest - axis.slack(), nearest + axis.slack())
+  var wanted = (now + axis.ticks_in(cells)).clamp(nearest - axis.slack, nearest + axis.slack)
 
   (start, end) = edge_under(point)
   beside = [index - 1, index + 1].filter_map(i => crossings.get(i)?.point)

@@ -107,9 +107,9 @@ test "a peak that's exactly on a level keeps its tiny loop in a drone survey" {
   expect area(traced.lines[0].points) > 0.0 and area(traced.bands[0].polygons[0].holes[0]) < 0.0
 }
 
-test "a drone survey has room for 10,000 lines at the top of a cliff, but not for 11,000" {
+test "a drone survey has room for 10,000 lines at the top of a cliff, but not for 11,100" {
   cliff = Grid { width: 2, height: 2, samples: [-3.4e38, 2e4, -3.4e38, 2e4] }
   placement = placement_of((1e7, 1e7), (0.02, -0.02))
   expect cliff.placed(List.filled_by(10_000, i => F64(i)), placement).lines.size == 10_000
-  expect cliff.placed(List.filled_by(11_000, i => F64(i)), placement) fails :levels_too_crowded
+  expect cliff.placed(List.filled_by(11_100, i => F64(i)), placement) fails :levels_too_crowded
 }

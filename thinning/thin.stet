@@ -30,6 +30,7 @@ pub fn lines_for_map(
   edit map: Chart,
 ) -> List<Line> {
   claim Pairing { whole: paths.lines, thinned: result }.is_valid(tolerance, least_area)
+  claim identical(map.placement(), (old map).placement())
 
   (thinned, noted) = thin_all(mesh, paths, tolerance, least_area, :note)
   if map.settle(noted, mesh.crossings) { return thinned }

@@ -1,4 +1,4 @@
-// What tracing returns.
+// What tracing returns, and where that goes on a map.
 
 // Sample (x, y) is at the point (x, y).
 pub data Point { x: F64, y: F64 }
@@ -16,3 +16,7 @@ pub data Polygon { outline: List<Point>, holes: List<List<Point>> }
 
 // The area where lower <= value < upper. The first band has no lower level, and the last no upper.
 pub data Band { lower: F64?, upper: F64?, polygons: List<Polygon> }
+
+// Where a grid is on a map. Its point (x, y) goes to (origin.x + x * step_x, origin.y + y *
+// step_y). If its first row is the northernmost, step_y is negative.
+pub data Placement { origin: Point, step_x: F64, step_y: F64 }
