@@ -1,9 +1,11 @@
 # Notes
 
 ## Open questions
-- The ticket asks for the same lines on the map as on the grid. But a thinned line can pass another
-  line, or a gap, by less than the map's F64s can tell apart. Rules 1 and 2 come first there, so that
-  shortcut isn't taken, and the lines nearby keep other points than on the grid. Is that acceptable?
+- The ticket asks for the same lines on the map as on the grid, but rules 1 and 2 come first. If no
+  small shifts are found that keep the grid's thinned lines apart on the map, the lines there keep
+  other points. Is that better than a refusal? At 2 cm, it took hundreds of levels along a cliff.
+- `levels_too_crowded` depends on the data, so it comes after the samples are asked for. Refusing by
+  the count of levels could come before, but would turn away grids that work. Is this the right one?
 
 ## Rules that always hold
 1. Contours never cross or touch, at one level or at different ones, thinned or not.

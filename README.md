@@ -2,7 +2,8 @@
 
 A Stet package that traces contour lines, and the filled bands between them, from a grid of samples
 by marching squares. Lines come back joined into paths, and bands as polygons with their holes.
-Both can be [thinned](#thinning) to a map's scale.
+Both can be [thinned](#thinning) to a map's scale, and given in
+[map coordinates](#map-coordinates).
 
 Add it with `stet add PATH_TO_THIS_FOLDER local/contours`.
 
@@ -144,6 +145,65 @@ by 3601 has 5.8 million points. At a tolerance of 0.5 and a least area of 1 it k
 which is 0.1% more than Douglas and Peucker's method leaves of each line alone. That takes two or
 three times as long as `trace`.
 
+## Map coordinates
+
+`trace_placed(width, height, levels, placement, thinning, sample)` returns what `trace_thinned`
+does, in a map's coordinates, and `lines_placed` returns the same lines alone. Pass `Thinning {}` to
+thin nothing.
+
+```stet
+import local/contours { Placement, Point, Thinning }
+
+fn main() {
+  // A north-up raster with 10 m cells. Its first row is the northernmost, so step_y is negative.
+  rows: List<List<F64>> = [
+    [0.0, 0.0, 0.0],
+    [0.0, 40.0, 0.0],
+    [0.0, 0.0, 0.0],
+  ]
+
+  placement = Placement { origin: Point { x: 1000.0, y: 2000.0 }, step_x: 10.0, step_y: -10.0 }
+  traced = contours.trace_placed(3, 3, [20.0], placement, Thinning {}, (x, y) => rows[y][x])
+
+  summit = traced.bands[1].polygons[0].outline
+  Console.print("{summit.map(point => (point.x, point.y))}")
+}
+```
+
+```text
+[(1010, 1995), (1005, 1990), (1010, 1985), (1015, 1990), (1010, 1995)]
+```
+
+The origin is where sample (0, 0) is. If your raster gives the outer corner of its first pixel, add
+half a step on each axis.
+
+- **Points.** The grid's (x, y) goes to (`origin.x + x * step_x`, `origin.y + y * step_y`), to
+  within a thousandth of a step on each axis. Origin (0, 0) with steps of 1 changes nothing.
+- **Winding is judged on the map,** with its y pointing up. So if just one step is negative, each
+  line and ring has its points in reverse. Lines, bands, polygons and holes keep their order.
+- **The rest is still on the grid:** the tolerance, the least area, and the positions that `sample`
+  is given and that a refusal names.
+- **Lines still never touch,** and bands still tile with valid polygons and share their lines'
+  points. A map's F64s can be coarser than 2^-28 of a cell, so converting points yourself can make
+  lines cross and tiny loops collapse. These calls shift points along their cells' sides to prevent
+  that, within the thousandth of a step.
+- **Thinned lines keep the same points as on the grid,** unless no shifts are found that hold them
+  apart. Then the lines there keep others, usually more, within the same tolerance. With 2 cm cells
+  in UTM, that has only been seen with hundreds of levels packed together, as they are beside a
+  no-data value of -3.4e38. Return none for such a sample.
+
+Placing takes up to about twice as long as `trace_thinned`, or some 15 times in that last case.
+
+The calls fail as `trace_thinned` does, or with a `PlacementProblem`. Here an axis's *reach* is how
+far from 0 the grid gets on it.
+
+- `bad_placement` comes before any sample is asked for. The origin, a step or the far corner is NaN
+  or infinite, or a step's size is under 1e-300 or under 1e-11 of its reach. That's 0.1 mm at a
+  northing of 10,000 km.
+- `levels_too_crowded` comes after. So many lines pass so close together between two samples that
+  parting them would move one too far. That takes more than `4e12 * |step| / reach - 16` levels
+  between those samples, and over 10,000 with 2 cm cells anywhere in UTM.
+
 ## What's proved
 
 These hold of what `trace` and `lines` return, for a grid of any size. tracing/results.stet has the
@@ -180,6 +240,18 @@ thinning/laws.stet has the exact statements.
 - **Only bad input is refused.** A bad tolerance or least area is refused as that. With good ones, a
   call fails just if `trace` would.
 
+These hold of what `trace_placed` and `lines_placed` return, if `sample` has no effects.
+placing/laws.stet has the exact statements.
+
+- **The result is a thinned one, moved.** It has the lines, bands, polygons, holes and points of a
+  result on the grid of which all that's just been said holds, in the same order. Each line and ring
+  is reversed just if one step is negative and the other isn't.
+- **Points are in their places,** to within a thousandth of a step of the formula as F64s work it
+  out. That's for steps whose size is from 1e-15 to 1e15, and coordinates up to 1e25. Others are
+  only tested.
+- **A bad placement is refused as that,** if the other arguments are good. With good arguments and
+  samples, the only refusal is `levels_too_crowded`. When that happens is only tested.
+
 These hold of one edge or one cell.
 
 - No point on an edge is moved aside unless one would be on a sample or on another.
@@ -204,8 +276,9 @@ Where the proofs stop:
 ## What's checked on every call
 
 A hole has to be attached to an outline of its own band that hasn't been lost, or the call panics.
-The proofs about bands rest on that check. Indexes and arithmetic that aren't proved are checked
-too.
+The proofs about bands rest on that check. The proof that points are in their places rests on checks
+that the map's F64s are fine enough, and that no shift is too large. Indexes and arithmetic that
+aren't proved are checked too.
 
 ## What's only tested
 
@@ -218,12 +291,16 @@ too.
 - That every small loop goes unless it's around a gap, that lines of one level keep their order, and
   that a `Thinning` of zeros changes nothing.
 - How many points thinning leaves, and that an open line becomes its two ends when it can.
+- That on a map, lines stay apart, bands share their points exactly and tile, and rounding turns no
+  ring round. Also that thinning keeps the same points there, and that a bad placement is refused
+  before any sample is asked for.
 - Time.
 
 | Where | What it does |
 |-|-|
-| tests/ | Checks every rule about results by brute force, in exact arithmetic. It uses generated grids of up to 16 by 16 with gaps, ties and extreme values, and every two-cell grid of three values and gaps. Thinning is checked on the generated grids, with distances to within 1e-12, and exact ties in examples. |
+| tests/ | Checks every rule about results by brute force, in exact arithmetic. It uses generated grids of up to 16 by 16 with gaps, ties and extreme values, and every two-cell grid of three values and gaps. Thinning is checked on the generated grids, with distances to within 1e-12, and exact ties in examples. Maps are checked on those grids too, in UTM, in degrees and near the limits, with every sign of step. |
 | test/large.stet | Checks every point, segment, ring and hole of nine grids with about a million samples or levels, against the textbook's table. Those have no values that overflow. |
 | test/speed.stet | Checks that 64 times the samples cost at most 7 times as much for each sample, level and point, and at most 10 times what sorting takes for each number. Thinning has the first of those limits, also on a spiral, a zigzag and deeply nested lines. |
 | test/tile.stet | Thins a rugged tile of 3601 by 3601. Checks every line's course, that no lines meet, the bands' total area, the count of points and the time. |
+| test/drone.stet | Places a rugged survey of 1201 by 1201 with 2 cm cells at a northing of 9,999 km, thinned and not. Checks every point against the grid's, that no lines meet, and the time. |
 | test/most_levels.stet | Tries both sides of the limit on levels. It takes 2 GB. |
