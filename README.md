@@ -192,7 +192,7 @@ half a step on each axis.
   in UTM, that has only been seen with hundreds of levels packed together, as they are beside a
   no-data value of -3.4e38. Return none for such a sample.
 
-Placing takes up to about twice as long as `trace_thinned`, or some 15 times in that last case.
+Placing takes one to three times as long as `trace_thinned`, or up to 15 times in that last case.
 
 The calls fail as `trace_thinned` does, or with a `PlacementProblem`. Here an axis's *reach* is how
 far from 0 the grid gets on it.
