@@ -6,7 +6,6 @@
 
 part settle
 
-import arrays
 import ../thinning/exact { Vector }
 import ../tracing/mesh { Crossing }
 import ../tracing/shapes { Band, Line, Placement, Point, Polygon }

@@ -9,8 +9,9 @@ const spare_tries = 10_000
 
 // Whether a turn goes the same way on the map as on the grid, allowing for a mirror.
 pub fn Chart.keeps(self, turn: Turn) -> Bool {
-  [a, b, c] = arrays.map(turn.corners, corner => @ticks(corner.point()))
-  area = b.minus(a).cross(c.minus(a))
+  [a, b, c] = turn.corners
+  start = @ticks(a.point())
+  area = @ticks(b.point()).minus(start).cross(@ticks(c.point()).minus(start))
   if @is_mirrored() { area < 0 } else { area > 0 }
 }
 
@@ -55,23 +56,19 @@ fn find_corners(turns: [Turn], crossings: [Crossing]) -> Map<Vector, Size> {
 
 // Moves each corner of a turn away from the opposite side, in proportion to how much that helps.
 fn Chart.widen(edit self, turn: Turn, indexes: Map<Vector, Size>, crossings: [Crossing]) {
-  gains = arrays.map([0, 1, 2], i => {
-    (corner, side) = (turn.corners[i], turn.corners[(i + 2) % 3].minus(turn.corners[(i + 1) % 3]))
-    if not indexes.has(corner) {
-      0
-    } else if is_on_column(corner.point()) {
-      side.x
-    } else {
-      -side.y
-    }
-  })
-
+  gains = List.filled_by(3, i => if indexes.has(turn.corners[i]) { gain_of(turn, i) } else { 0 })
   total = gains.sum(gain => gain.abs())
   for i, corner in turn.corners {
     if gains[i] != 0 {
       @slide(crossings, indexes[corner], @stride() * F64(gains[i]) / F64(total))
     }
   }
+}
+
+// How fast a turn's area grows as one corner moves along its edge.
+fn gain_of(turn: Turn, corner: Size) -> Int {
+  opposite = turn.corners[(corner + 2) % 3].minus(turn.corners[(corner + 1) % 3])
+  if is_on_column(turn.corners[corner].point()) { opposite.x } else { -opposite.y }
 }
 
 // Moves a crossing along its edge by a share of a cell, or as far as its neighbours and slack
