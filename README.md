@@ -229,28 +229,32 @@ thinning/laws.stet has the exact statements.
 
 - **Lines keep their course.** Each is one of the grid's contours, with its level, its two ends and
   some of its other points, in order. Lines come in order of level. A tolerance of 0 drops no point.
-- **No line strays.** Each dropped point is no farther from the segment that replaces it than a
-  distance that was found to be within the tolerance. Comparing those two numbers is only tested.
+- **No line strays.** Points are dropped only if their distance from the segment that replaces them
+  was found to be within the tolerance. Measuring the distance is proved, but comparing it with the
+  tolerance is only tested.
 - **Only small loops are lost.** A line is missing only if it's closed, and its area was found to be
-  under the least. Measuring and comparing that area is only tested.
+  under `least_area`. Measuring and comparing that area is only tested.
 - **Bands share the thinned lines' points.** Each line that's left is in the rings of the band above
   it, and in reverse in those of the band below. The rings have no other points but the samples
-  along the edge of the known data. The proof lets a ring be left out if it starts with a lost line.
-  That such a ring has nothing else in it is only tested.
+  along the edge of the known data. A lost loop's two rings go with it, and it's only tested that
+  they take no other line or sample with them.
 - **Only bad input is refused.** A bad tolerance or least area is refused as that. With good ones, a
   call fails just if `trace` would.
 
 These hold of what `trace_placed` and `lines_placed` return, if `sample` has no effects.
 placing/laws.stet has the exact statements.
 
-- **The result is a thinned one, moved.** It has the lines, bands, polygons, holes and points of a
-  result on the grid of which all that's just been said holds, in the same order. Each line and ring
-  is reversed just if one step is negative and the other isn't.
+- **The result is a thinned one, moved.** It comes from lines and bands on the grid that follow the
+  first four rules of thinning above. It isn't proved that those are the ones that `trace_thinned`
+  returns. So having the same points, polygons and holes, in the same order, is only tested, and the
+  points [can differ](#map-coordinates).
 - **Points are in their places,** to within a thousandth of a step of the formula as F64s work it
-  out. That's for steps whose size is from 1e-15 to 1e15, and coordinates up to 1e25. Others are
-  only tested.
+  out. Each line and ring is reversed just if one step is negative and the other isn't. Both are
+  proved for steps whose size is from 1e-15 to 1e15 and coordinates up to 1e25, and only tested
+  beyond that.
 - **A bad placement is refused as that,** if the other arguments are good. With good arguments and
-  samples, the only refusal is `levels_too_crowded`. When that happens is only tested.
+  samples, the only possible refusal is `levels_too_crowded`. It's only tested that ordinary grids
+  don't get that one.
 
 These hold of one edge or one cell.
 
@@ -283,17 +287,20 @@ aren't proved are checked too.
 ## What's only tested
 
 - That lines never meet, across a whole result.
-- That a ring joins its pieces in the right order, so that polygons are valid and tile the known
-  cells, and that each hole is in the polygon directly around it.
+- That polygons are valid and tile the known cells, that outlines run counterclockwise and holes
+  clockwise, and that each hole is in the polygon directly around it.
 - That each sample is asked for once, what each refusal says, and `is_closed()`.
 - That thinned lines stay clear of each other and of the edge of the data, that nothing changes
   sides, and that loops keep three points and their winding.
-- That every small loop goes unless it's around a gap, that lines of one level keep their order, and
-  that a `Thinning` of zeros changes nothing.
+- That a loop around a gap stays and every other small loop goes, that lines of one level keep their
+  order, and that a `Thinning` of zeros changes nothing.
 - How many points thinning leaves, and that an open line becomes its two ends when it can.
 - That on a map, lines stay apart, bands share their points exactly and tile, and rounding turns no
-  ring round. Also that thinning keeps the same points there, and that a bad placement is refused
-  before any sample is asked for.
+  ring round.
+- That a bad placement is refused before any sample is asked for, and that the calls that take a
+  placement refuse a NaN or infinite sample.
+- That `lines`, `lines_thinned` and `lines_placed` return just the lines of the matching `trace`
+  call, in the same order.
 - Time.
 
 | Where | What it does |
