@@ -17,6 +17,11 @@ pub fn Grid.of(rows: [Str]) -> Grid {
   Grid { width: rows[0].size, height: rows.size, samples }
 }
 
+pub fn Grid.of_numbers(rows: [List<F64>]) -> Grid {
+  samples = rows.flat_map(row => row.map(value => some(value)))
+  Grid { width: rows[0].size, height: rows.size, samples }
+}
+
 // Everything outside the grid is missing.
 pub fn Grid.at(self, x: Int, y: Int) -> F64? {
   if 0 <= x < @width and 0 <= y < @height { @samples[y * @width + x] } else { none }
@@ -46,6 +51,15 @@ pub fn Grid.placed(
   thinning: Thinning = Thinning {},
 ) -> Contours {
   contours.trace_placed(@width, @height, levels, placement, thinning, (x, y) => @at(x, y))
+}
+
+pub fn Grid.placed_lines(
+  self,
+  levels: [F64],
+  placement: Placement,
+  thinning: Thinning,
+) -> List<Line> {
+  contours.lines_placed(@width, @height, levels, placement, thinning, (x, y) => @at(x, y))
 }
 
 pub fn placement_of(origin: (F64, F64), step: (F64, F64)) -> Placement {

@@ -108,14 +108,7 @@ test "a map has the grid's results, and they follow the rules there" (
   }
 
   (placed, plain) = (grid.placed(levels, placement, thinning), grid.thinned(levels, thinning))
-  expect placed.lines == contours.lines_placed(
-    grid.width,
-    grid.height,
-    levels,
-    placement,
-    thinning,
-    (x, y) => grid.at(x, y),
-  )
+  expect placed.lines == grid.placed_lines(levels, placement, thinning)
   expect_same_parts(placed, plain)
   expect_valid_map(grid, placed, placement)
 
@@ -149,6 +142,88 @@ test "a drone survey's cliffs are thinned as on the grid" (
   placed = grid.placed(levels, placement, thinning)
   expect_valid_map(grid, placed, placement)
   expect_same_points(placed, grid.thinned(levels, thinning), placement)
+}
+
+// The map is valid and has the grid's points, and asking for lines alone gives the same ones.
+fn expect_moved(grid: Grid, levels: [F64], placement: Placement, tolerance: F64) {
+  thinning = Thinning { tolerance }
+  placed = grid.placed(levels, placement, thinning)
+  expect_same_points(placed, grid.thinned(levels, thinning), placement)
+  expect_valid_map(grid, placed, placement)
+  expect placed.lines == grid.placed_lines(levels, placement, thinning)
+}
+
+// A grid in UTM where a shortcut clears another line by less than the map's F64s can show. `sizes`
+// counts each line's points, and `course` is where one of them goes when north is up.
+data Squeeze {
+  rows: List<List<F64>>,
+  levels: List<F64>,
+  tolerance: F64,
+  northing: F64,
+  step: F64,
+  sizes: List<Int>,
+  line: Size,
+  course: List<(F64, F64)>,
+}
+
+const squeezes = [
+  Squeeze {
+    rows: [[0.0, -9999.0, -9999.0, 0.0], [-9999.0, 1.0, 2.0, 1.0]],
+    levels: [0.0, 1.0],
+    tolerance: 0.25,
+    northing: 5e6,
+    step: 0.02,
+    sizes: [2, 3, 2],
+    line: 1,
+    course: [(500000.06, 5e6), (500000.04, 4999999.980004), (500000.019998, 4999999.98)],
+  },
+  Squeeze {
+    rows: [[1e-9, 0.0, 0.1], [0.0, 1.0, 0.0], [0.0, 1e-5, 1e-7]],
+    levels: [1e-8, 1e-7, 1e-6],
+    tolerance: 2.0,
+    northing: 5e6,
+    step: 0.02,
+    sizes: [3, 2, 3, 2, 2, 2],
+    line: 4,
+    course: [(500000.038182, 4999999.96), (500000.04, 4999999.98)],
+  },
+  Squeeze {
+    rows: [[-9999.0, 2.0, 1.0, 2.0], [-9999.0, -9999.0, 0.0, -9999.0]],
+    levels: [1.0, 2.0],
+    tolerance: 0.5,
+    northing: 9e6,
+    step: 0.25,
+    sizes: [2, 3, 2],
+    line: 0,
+    course: [(500000.249975, 9e6), (500000.75, 8999999.999975)],
+  },
+  Squeeze {
+    rows: [[6.0, 5.0, 6.0, -9999.0], [-9999.0, -9999.0, -9999.0, -9999.0]],
+    levels: [5.0, 6.0],
+    tolerance: 3.0,
+    northing: 9e6,
+    step: 0.1,
+    sizes: [2, 2, 3],
+    line: 0,
+    course: [(500000.0, 8999999.99999), (500000.20001, 9e6)],
+  },
+]
+
+test "a line that barely clears another on the grid gains no point on a north-up map" {
+  Squeeze { rows, levels, tolerance, northing, step, sizes, line, course } = each(squeezes)
+  placement = placement_of((5e5, northing), (step, -step))
+  lines = Grid.of_numbers(rows).placed(levels, placement, Thinning { tolerance }).lines
+  expect lines.map(other => other.points.size) == sizes
+  for i, point in lines[line].points {
+    expect point.x.is_near(course[i].0, step / 1000.0)
+    expect point.y.is_near(course[i].1, step / 1000.0)
+  }
+}
+
+test "a line that barely clears another keeps the grid's points, whatever the steps' signs" {
+  Squeeze { rows, levels, tolerance, northing, step, .. } = each(squeezes)
+  placement = placement_of((5e5, northing), (each(step, -step), each(step, -step)))
+  expect_moved(Grid.of_numbers(rows), levels, placement, tolerance)
 }
 
 test "where a map has no room for the grid's shortcuts, lines keep other points and stay apart" {
