@@ -2,6 +2,7 @@
 // the time.
 
 import contours { Contours, Line, Placement, Point, Thinning }
+import random
 import ./audit/survey { Mismatch, Survey }
 import ./audit/terrains { rugged_ground }
 import ./audit/thinned { audit_clear }
@@ -72,6 +73,15 @@ fn is_fast_enough(survey: Survey, thinning: Thinning) -> Bool {
   false
 }
 
+// Noise, with a third of its samples left at a marker for no data. Thousands of its shortcuts only
+// just clear another line.
+fn speckled(side: Size) -> Survey {
+  var rng = random.new(4)
+  Survey.of(side, side, List.filled_by(10, i => F64(i)), (_, _) => {
+    [-9999.0, -32768.0, F64(rng.below(10))][min(rng.below(6), 2)]
+  })
+}
+
 fn main() {
   // Many samples are on a level. In half the rows, a marker for no data is left in, as a cliff.
   ground = rugged_ground(1201)
@@ -83,4 +93,6 @@ fn main() {
     check_result(survey, thinning)
     ensure(is_fast_enough(survey, thinning), "placing is too slow")
   }
+
+  check_result(speckled(401), Thinning { tolerance: 2.0 })
 }

@@ -39,7 +39,7 @@ fn expect_same_parts(placed: Contours, plain: Contours) {
 }
 
 // Each point of the grid has one place on the map, wherever it's used, and no two share one.
-fn expect_same_points(placed: Contours, plain: Contours, placement: Placement) {
+pub fn expect_same_points(placed: Contours, plain: Contours, placement: Placement) {
   Placement { origin, step_x, step_y } = placement
   originals = paths_of(plain)
   var places = Map<Exact, (u64, u64)>()
@@ -145,7 +145,7 @@ test "a drone survey's cliffs are thinned as on the grid" (
 }
 
 // The map is valid and has the grid's points, and asking for lines alone gives the same ones.
-fn expect_moved(grid: Grid, levels: [F64], placement: Placement, tolerance: F64) {
+pub fn expect_moved(grid: Grid, levels: [F64], placement: Placement, tolerance: F64) {
   thinning = Thinning { tolerance }
   placed = grid.placed(levels, placement, thinning)
   expect_same_points(placed, grid.thinned(levels, thinning), placement)

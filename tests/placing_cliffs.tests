@@ -1,0 +1,57 @@
+// Draws grids whose values differ by many powers of ten, so that lines run very close to samples
+// and to each other, and checks that they're thinned in UTM just as they are on the grid.
+
+import contours { Placement, Thinning }
+import random
+import ./grids { Grid, placement_of }
+import ./placing_rules { expect_moved, expect_same_points }
+
+// Some samples are at the floor. The rest, and the levels, are on one of the ten rungs above it.
+table Ladder         | floor: F64 {
+  heights_with_9999  | -9999.0
+  heights_with_32768 | -32768.0
+  densities          | 0.0
+}
+
+fn Ladder.rung(self, i: Int) -> F64 {
+  if self is :densities { 10.0.powi(-i) } else { F64(i) }
+}
+
+data Case { grid: Grid, levels: List<F64>, placement: Placement, tolerance: F64 }
+
+fn Ladder.draw(self, seed: u32, longest_side: Int) -> Case {
+  var rng = random.new(seed)
+  (width, height) = (rng.between(2, longest_side), rng.between(2, longest_side))
+  floor_percent = rng.between(10, 50)
+  samples = List.filled_by(width * height, _ => {
+    some(if rng.below(100) < floor_percent { @floor } else { @rung(rng.below(10)) })
+  })
+
+  // Most are in the far north of UTM's range, where its F64s are coarsest.
+  northing = if rng.chance(0.75) { 9e6 + 1e6 * rng.float() } else { 1e7 * rng.float() }
+  step = [0.02, 0.02, 0.1, 0.25][rng.below(4)]
+  Case {
+    grid: Grid { width, height, samples },
+    levels: rng.sample(List.filled_by(10, i => @rung(i)), rng.between(2, 10)),
+    placement: placement_of(
+      (166_000.0 + 668_000.0 * rng.float(), northing),
+      (if rng.chance(0.5) { step } else { -step }, if rng.chance(0.5) { step } else { -step }),
+    ),
+    tolerance: F64(rng.between(1, 12)) / 4.0,
+  }
+}
+
+test "cliffs and densities have the grid's points in UTM" (ladder: Ladder, seed: u32) {
+  set_time_limit(120s)
+  Case { grid, levels, placement, tolerance } = ladder.draw(seed, 30)
+  thinning = Thinning { tolerance }
+  placed = grid.placed(levels, placement, thinning)
+  expect_same_points(placed, grid.thinned(levels, thinning), placement)
+}
+
+// The check that a map is valid takes quadratic time, so these are smaller.
+test "cliffs and densities make valid maps with those points" (ladder: Ladder, seed: u32) {
+  set_time_limit(120s)
+  Case { grid, levels, placement, tolerance } = ladder.draw(seed, 7)
+  expect_moved(grid, levels, placement, tolerance)
+}
