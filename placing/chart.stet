@@ -6,6 +6,7 @@
 
 part settle
 
+import random
 import ../thinning/exact { Vector }
 import ../tracing/mesh { Crossing }
 import ../tracing/shapes { Band, Line, Placement, Point, Polygon }

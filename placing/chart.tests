@@ -44,3 +44,26 @@ test "a turn that rounding has undone is settled" {
   expect chart.settle([turn], mesh.crossings)
   expect chart.keeps(turn)
 }
+
+test "a crossing that slides pushes the others on its edge, until one has no room to go on" {
+  (high_x, step) = (each(0, 1), each(0.02, -0.02))
+  levels = Levels.new([1.0, 2.0, 3.0])
+  mesh = Mesh.new(2, 2, levels, (x, _) => if x == high_x { 3.0 } else { -9999.0 })
+  axis = Axis.of(9e6, step, 2) else panic("the axis was refused")
+  var chart = Chart.of(axis, axis, mesh.crossings) else panic("there's room")
+  [low, middle, high] = mesh.crossings[..3].map(crossing => crossing.point) else panic("it's three")
+  uphill = if (high_x == 1) == (step > 0.0) { 1 } else { -1 }
+
+  // They're about 1,074 ticks apart, so the first two are all that meet.
+  start = chart.ticks(low).x
+  expect chart.slide(mesh.crossings, 0, uphill, 1500) == 2
+  expect [low, middle].map(point => (chart.ticks(point).x - start) * uphill) == [1500, 1501]
+
+  expect chart.slide(mesh.crossings, 0, uphill, 1 << 80) == 3
+  top = axis.nearest(F64(high_x))
+  expect [low, middle, high].map(point => (top - chart.ticks(point).x) * uphill) == [3, 2, 1]
+
+  expect chart.slide(mesh.crossings, 2, -uphill, 1 << 80) == 3
+  expect (axis.nearest(high.x) - chart.ticks(high).x) * uphill == axis.slack
+  expect [low, middle].map(point => (chart.ticks(high).x - chart.ticks(point).x) * uphill) == [2, 1]
+}

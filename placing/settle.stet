@@ -3,16 +3,30 @@
 
 part of chart
 
-// The search gives up after this many rounds, or this many more tries than there are turns.
+// The search gives up after this many rounds, or this many more moves than there are turns.
 const most_rounds = 100
-const spare_tries = 10_000
+const spare_moves = 100_000
+
+// It starts with crossings this many of the map's coarser ticks apart.
+const starting_room = 32.0
 
 // Whether a turn goes the same way on the map as on the grid, allowing for a mirror.
-pub fn Chart.keeps(self, turn: Turn) -> Bool {
+pub fn Chart.keeps(self, turn: Turn) -> Bool { @area(turn) > 0 }
+
+// Returns twice a turn's area in ticks, which is negative if the map has flipped it.
+fn Chart.area(self, turn: Turn) -> i128 {
   [a, b, c] = turn.corners
   start = @ticks(a.point())
   area = @ticks(b.point()).minus(start).cross(@ticks(c.point()).minus(start))
-  if @is_mirrored() { area < 0 } else { area > 0 }
+  if @is_mirrored() { -area } else { area }
+}
+
+// Returns how much that area grows for each tick that one corner moves along its edge.
+fn Chart.gain(self, turn: Turn, corner: Size) -> Int {
+  (from, to) = (turn.corners[(corner + 1) % 3], turn.corners[(corner + 2) % 3])
+  opposite = @ticks(to.point()).minus(@ticks(from.point()))
+  gain = if is_on_column(turn.corners[corner].point()) { opposite.x } else { -opposite.y }
+  if @is_mirrored() { -gain } else { gain }
 }
 
 // Returns whether the map now keeps all the turns. Either way, each edge's crossings stay in order.
@@ -22,25 +36,34 @@ pub fn Chart.settle(edit self, turns: [Turn], crossings: [Crossing]) -> Bool {
   if turns.all(turn => @keeps(turn)) { return true }
 
   // Crossings that are only a tick apart would be in each other's way.
-  if Chart.of(@x, @y, crossings, room: 8.0 * @stride()) is some(roomy) { self = roomy }
+  room = starting_room * max(@x.cells_per_tick(), @y.cells_per_tick())
+  if Chart.of(@x, @y, crossings, room) is some(roomy) { self = roomy }
 
   indexes = find_corners(turns, crossings)
-  var tries = 0
-  for _ in 0..most_rounds {
+  var moves = 0, rng = random.new(0)
+  for round in 0..most_rounds {
     wrong = turns.filter(turn => not @keeps(turn))
     if wrong.is_empty() { return true }
-    tries += wrong.size
-    if tries > turns.size + spare_tries { break }
     for turn in wrong {
-      if not @keeps(turn) { @widen(turn, indexes, crossings) }
+      // The corner that helps most is the first to be tried, since it moves least. But two turns
+      // could then pull one corner back and forth forever, so later rounds leave that to chance.
+      var corners = [0, 1, 2].filter(corner => indexes.has(turn.corners[corner]))
+      if round == 0 {
+        corners.sort_by(corner => -@gain(turn, corner).abs())
+      } else {
+        rng.shuffle(edit corners)
+      }
+
+      for corner in corners {
+        moves += @widen(turn, corner, crossings, indexes[turn.corners[corner]])
+      }
+
+      if moves > turns.size + spare_moves { return false }
     }
   }
 
   false
 }
-
-// How far a turn's corners move at a time, between them, in cells.
-fn Chart.stride(self) -> F64 { 4.0 * max(@x.cells_per_tick(), @y.cells_per_tick()) }
 
 // Returns the index of each corner that's a crossing. The others are samples, which stay put.
 fn find_corners(turns: [Turn], crossings: [Crossing]) -> Map<Vector, Size> {
@@ -54,40 +77,53 @@ fn find_corners(turns: [Turn], crossings: [Crossing]) -> Map<Vector, Size> {
   indexes
 }
 
-// Moves each corner of a turn away from the opposite side, in proportion to how much that helps.
-fn Chart.widen(edit self, turn: Turn, indexes: Map<Vector, Size>, crossings: [Crossing]) {
-  gains = List.filled_by(3, i => if indexes.has(turn.corners[i]) { gain_of(turn, i) } else { 0 })
-  total = gains.sum(gain => gain.abs())
-  for i, corner in turn.corners {
-    if gains[i] != 0 {
-      @slide(crossings, indexes[corner], @stride() * F64(gains[i]) / F64(total))
-    }
-  }
+// Moves one corner of a turn just far enough for the map to keep it, or else as far as it can go.
+// If its edge is almost in line with the opposite side, that can be thousands of ticks. Returns how
+// many crossings were moved.
+fn Chart.widen(edit self, turn: Turn, corner: Size, crossings: [Crossing], index: Size) -> Size {
+  claim identical(@x, old @x) and identical(@y, old @y)
+
+  (area, gain) = (@area(turn), @gain(turn, corner))
+  if area > 0 or gain == 0 { return 0 }
+  @slide(crossings, index, gain.sign(), -area / gain.abs() + 1)
 }
 
-// How fast a turn's area grows as one corner moves along its edge.
-fn gain_of(turn: Turn, corner: Size) -> Int {
-  opposite = turn.corners[(corner + 2) % 3].minus(turn.corners[(corner + 1) % 3])
-  if is_on_column(turn.corners[corner].point()) { opposite.x } else { -opposite.y }
-}
+// Moves a crossing along its edge, up the map's axis if `sign` is 1 and down if it's -1, and pushes
+// those in its way ahead of it. They stop when one runs out of slack or is a tick from the sample.
+// Returns how many there were in all.
+fn Chart.slide(edit self, crossings: [Crossing], index: Size, sign: Int, ticks: i128) -> Size {
+  claim identical(@x, old @x) and identical(@y, old @y)
 
-// Moves a crossing along its edge by a share of a cell, or as far as its neighbours and slack
-// allow.
-fn Chart.slide(edit self, crossings: [Crossing], index: Size, cells: F64) {
-  point = crossings[index].point
-  is_upright = is_on_column(point)
+  edge = edge_under(crossings[index].point)
+  is_upright = is_on_column(crossings[index].point)
   axis = if is_upright { @y } else { @x }
-  (nearest, now) = (axis.nearest(along(point, is_upright)), @ticks_along(point, is_upright))
-  var wanted = (now + axis.ticks_in(cells)).clamp(nearest - axis.slack, nearest + axis.slack)
 
-  (start, end) = edge_under(point)
-  beside = [index - 1, index + 1].filter_map(i => crossings.get(i)?.point)
-  for neighbour in beside.filter(other => edge_under(other) == (start, end)) + [start, end] {
-    limit = @ticks_along(neighbour, is_upright)
-    wanted = if limit < now { max(wanted, limit + 1) } else { min(wanted, limit - 1) }
+  // These are all ticks times `sign`, so they rise in the direction of the move.
+  start = sign * @ticks_along(crossings[index].point, is_upright)
+  end = max(sign * @ticks_along(edge.0, is_upright), sign * @ticks_along(edge.1, is_upright))
+  var goal = Int(min(start + ticks, end))
+
+  is_next_ahead = crossing_on(edge, crossings, index + 1) is some(next)
+    and sign * @ticks_along(next, is_upright) > start
+  way = if is_next_ahead { 1 } else { -1 }
+  var pushed = List<Point>()
+  while crossing_on(edge, crossings, index + way * pushed.size) is some(point)
+      and start <= sign * @ticks_along(point, is_upright) < goal + pushed.size {
+    limit = min(sign * axis.nearest(along(point, is_upright)) + axis.slack, end - 1)
+    goal = min(goal, limit - pushed.size)
+    pushed.push(point)
   }
 
-  @set_shift(point, wanted - nearest)
+  for i, point in pushed {
+    @set_shift(point, sign * (goal + i) - axis.nearest(along(point, is_upright)))
+  }
+
+  pushed.size
+}
+
+fn crossing_on(edge: (Point, Point), crossings: [Crossing], index: Int) -> Point? {
+  point = (try crossings.get(index)).point
+  if edge_under(point) == edge { point } else { none }
 }
 
 fn Chart.ticks_along(self, point: Point, is_upright: Bool) -> Int {

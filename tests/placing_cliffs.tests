@@ -4,7 +4,7 @@
 import contours { Placement, Thinning }
 import random
 import ./grids { Grid, placement_of }
-import ./placing_rules { expect_moved, expect_same_points }
+import ./placing_rules { expect_moved, expect_same_parts, expect_same_points, expect_valid_map }
 
 // Some samples are at the floor. The rest, and the levels, are on one of the ten rungs above it.
 table Ladder         | floor: F64 {
@@ -54,4 +54,15 @@ test "cliffs and densities make valid maps with those points" (ladder: Ladder, s
   set_time_limit(120s)
   Case { grid, levels, placement, tolerance } = ladder.draw(seed, 7)
   expect_moved(grid, levels, placement, tolerance)
+}
+
+// With cells of 0.11 mm, there's often no room for the grid's points.
+test "cliffs and densities make valid maps near the limit" (ladder: Ladder, seed: u32) {
+  set_time_limit(120s)
+  Case { grid, levels, placement: drawn, tolerance } = ladder.draw(seed, 7)
+  steps = (1.1e-4.copysign(drawn.step_x), 1.15e-4.copysign(drawn.step_y))
+  (placement, thinning) = (placement_of((1e7, -1e7), steps), Thinning { tolerance })
+  placed = grid.placed(levels, placement, thinning)
+  expect_same_parts(placed, grid.thinned(levels, thinning))
+  expect_valid_map(grid, placed, placement)
 }

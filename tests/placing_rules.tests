@@ -30,7 +30,7 @@ fn paths_of(traced: Contours) -> List<List<Point>> {
     + traced.bands.flat_map(band => band.polygons.flat_map(rings_of))
 }
 
-fn expect_same_parts(placed: Contours, plain: Contours) {
+pub fn expect_same_parts(placed: Contours, plain: Contours) {
   expect placed.lines.map(line => (line.level, line.is_closed()))
     == plain.lines.map(line => (line.level, line.is_closed()))
   expect placed.bands.map(band => (band.lower, band.upper))
@@ -78,7 +78,7 @@ fn Scale.polygons(self, traced: Contours) -> List<Polygon> {
 }
 
 // Lines meet neither each other nor the rim, and valid polygons tile the known cells.
-fn expect_valid_map(grid: Grid, placed: Contours, placement: Placement) {
+pub fn expect_valid_map(grid: Grid, placed: Contours, placement: Placement) {
   scale = Scale.of(grid, placement)
   rim = scale.polygons(grid.placed([], placement)).flat_map(boundary)
   lines = placed.lines.map(line => scale.path(line.points))
@@ -226,12 +226,23 @@ test "a line that barely clears another keeps the grid's points, whatever the st
   expect_moved(Grid.of_numbers(rows), levels, placement, tolerance)
 }
 
-test "where a map has no room for the grid's shortcuts, lines keep other points and stay apart" {
-  (levels, thinning) = (List.filled_by(20, i => F64(i) / 5.0), Thinning { tolerance: 2.0 })
+test "cliffs keep the grid's points even where there are few F64s to a cell" {
   placement = Setting { kind: 5, flips_x: false, flips_y: each(false, true) }.placement()
-  grid = cliffs(u32(each(12, 19)), 5)
+  expect_moved(cliffs(u32(each(12, 19)), 5), List.filled_by(20, i => F64(i) / 5.0), placement, 2.0)
+}
+
+// A strip of data between the rim and a cliff. The line at 0 follows the cliff for 21 cells, and
+// then passes a sample that's exactly on the level 3.
+const strip = [[3.0] + List.filled(20, 2.0) + [3.0, -9999.0], List.filled(23, -9999.0)]
+
+// On the grid, the shortcut clears the line around that sample by a sixth of a step. With both its
+// ends a thousandth of a cell farther out, it would still be under the first F64 beside the rim.
+test "where a map has no room for the grid's shortcuts, lines keep other points and stay apart" {
+  (grid, levels, thinning) = (Grid.of_numbers(strip), [0.0, 3.0], Thinning { tolerance: 2.0 })
+  placement = Setting { kind: 0, flips_x: false, flips_y: each(false, true) }.placement()
   (placed, plain) = (grid.placed(levels, placement, thinning), grid.thinned(levels, thinning))
-  expect paths_of(placed).map(path => path.size) != paths_of(plain).map(path => path.size)
+  expect plain.lines.map(line => line.points.size) == [2, 2, 3]
+  expect placed.lines.map(line => line.points.size) == [3, 2, 3]
   expect_same_parts(placed, plain)
   expect_valid_map(grid, placed, placement)
 }
