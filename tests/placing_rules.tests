@@ -247,6 +247,15 @@ test "where a map has no room for the grid's shortcuts, lines keep other points 
   expect_valid_map(grid, placed, placement)
 }
 
+// Here the line at 3 runs all along the strip, and is thinned after the line at 0. So the point
+// that there would be no room for isn't on the map.
+test "a shortcut needs no room on the map for a point that's dropped later" {
+  spur = [3.0] + List.filled(22, -9999.0)
+  grid = Grid.of_numbers([List.filled(22, 3.0) + [-9999.0], spur, spur])
+  setting = Setting { kind: 0, flips_x: each(false, true), flips_y: each(false, true) }
+  expect_moved(grid, [0.0, 3.0], setting.placement(), 0.25)
+}
+
 test "the grid's own placement moves no point, however close together they are" (
   recipe: Recipe,
   choice: Choice,
