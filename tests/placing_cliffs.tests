@@ -4,7 +4,9 @@
 import contours { Placement, Thinning }
 import random
 import ./grids { Grid, placement_of }
-import ./placing_rules { expect_moved, expect_same_parts, expect_same_points, expect_valid_map }
+import ./placing_rules {
+  expect_moved, expect_same_parts, expect_same_points, expect_valid_map, strip,
+}
 
 // Some samples are at the floor. The rest, and the levels, are on one of the ten rungs above it.
 table Ladder         | floor: F64 {
@@ -17,15 +19,19 @@ fn Ladder.rung(self, i: Int) -> F64 {
   if self is :densities { 10.0.powi(-i) } else { F64(i) }
 }
 
+fn Ladder.samples(self, count: Size, edit rng: random.Rng) -> List<F64?> {
+  floor_percent = rng.between(10, 50)
+  List.filled_by(count, _ => {
+    some(if rng.below(100) < floor_percent { @floor } else { @rung(rng.below(10)) })
+  })
+}
+
 data Case { grid: Grid, levels: List<F64>, placement: Placement, tolerance: F64 }
 
 fn Ladder.draw(self, seed: u32, longest_side: Int) -> Case {
   var rng = random.new(seed)
   (width, height) = (rng.between(2, longest_side), rng.between(2, longest_side))
-  floor_percent = rng.between(10, 50)
-  samples = List.filled_by(width * height, _ => {
-    some(if rng.below(100) < floor_percent { @floor } else { @rung(rng.below(10)) })
-  })
+  samples = @samples(width * height, edit rng)
 
   // Most are in the far north of UTM's range, where its F64s are coarsest.
   northing = if rng.chance(0.75) { 9e6 + 1e6 * rng.float() } else { 1e7 * rng.float() }
@@ -65,4 +71,17 @@ test "cliffs and densities make valid maps near the limit" (ladder: Ladder, seed
   placed = grid.placed(levels, placement, thinning)
   expect_same_parts(placed, grid.thinned(levels, thinning))
   expect_valid_map(grid, placed, placement)
+}
+
+test "one line with no room doesn't change the cliffs beyond a gap" (seed: u32) {
+  set_time_limit(120s)
+  var rng = random.new(seed), grid = Grid.of_numbers(strip)
+  grid.samples.grow_by(grid.width, none)
+  grid.samples.append(Ladder.heights_with_9999.samples(12 * grid.width, edit rng))
+  grid.height += 13
+
+  (levels, thinning) = ([0.0, 3.0, 4.0, 5.0, 6.0, 7.0, 8.0, 9.0], Thinning { tolerance: 2.0 })
+  placed = grid.placed_lines(levels, placement_of((5e5, 9e6), (0.02, 0.02)), thinning)
+  sizes = grid.thinned(levels, thinning).lines.map(line => line.points.size)
+  expect placed.map(line => line.points.size) == [sizes[0] + 1] + sizes[1..]
 }

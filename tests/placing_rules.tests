@@ -233,7 +233,7 @@ test "cliffs keep the grid's points even where there are few F64s to a cell" {
 
 // A strip of data between the rim and a cliff. The line at 0 follows the cliff for 21 cells, and
 // then passes a sample that's exactly on the level 3.
-const strip = [[3.0] + List.filled(20, 2.0) + [3.0, -9999.0], List.filled(23, -9999.0)]
+pub const strip = [[3.0] + List.filled(20, 2.0) + [3.0, -9999.0], List.filled(23, -9999.0)]
 
 // On the grid, the shortcut clears the line around that sample by a sixth of a step. With both its
 // ends a thousandth of a cell farther out, it would still be under the first F64 beside the rim.

@@ -10,7 +10,7 @@
 // point of the stretch, however large the area is, and however many lines are near.
 //
 // On a map, the rows and columns have the same points in the same order. So a shortcut is clear
-// there too, as long as the neighbours of its stretch stay on the same side of it.
+// there too, as long as it still goes between the same pairs of neighbours.
 
 import ../placing/chart { Chart }
 import ../placing/turns { Turn }
@@ -28,7 +28,7 @@ pub type Obstacles {
   posts: List<Post>,
   starts: List<Size>,
   close_calls: CloseCalls,
-  pub readonly noted: List<Turn> = [],
+  noted: List<CloseCall> = [],
 }
 
 // A point, and its neighbours on its row or column. Both of those begin and end at the rim. Once a
@@ -37,6 +37,9 @@ data Post { at: Vector, before: Size = 0, after: Size = 0, is_kept: Bool = true 
 
 // The posts at the two ends of part of a line.
 pub data Stretch { first: Size, last: Size }
+
+// A shortcut that was taken, and a pair that it goes between, only just clearing one of them.
+data CloseCall { stretch: Stretch, pair: [Size; 2] }
 
 fn Stretch.passes(self, post: Size) -> Bool { @first < post < @last }
 
@@ -119,17 +122,22 @@ pub fn Obstacles.try_shortcut(edit self, stretch: Stretch) -> Outcome {
 fn Obstacles.find_enclosed(self, stretch: Stretch) -> [Size; 2]? {
   ends = [@posts[stretch.first].at, @posts[stretch.last].at]
   for post in stretch.first + 1..stretch.last {
-    before = @posts[post].before
-    if stretch.passes(before) { continue }
-
-    var after = @posts[post].after, is_odd = true
-    while stretch.passes(after) { (after, is_odd) = (@posts[after].after, not is_odd) }
-    if is_odd and not goes_between(ends, [@posts[before].at, @posts[after].at]) {
-      return [before, after]
-    }
+    [before, after] = @odd_pair(stretch, post) else continue
+    if not goes_between(ends, [@posts[before].at, @posts[after].at]) { return [before, after] }
   }
 
   none
+}
+
+// Returns two neighbours, if the stretch alone passes between them an odd number of times, and this
+// post is the first of those.
+fn Obstacles.odd_pair(self, stretch: Stretch, post: Size) -> [Size; 2]? {
+  before = @posts[post].before
+  if stretch.passes(before) { return none }
+
+  var after = @posts[post].after, is_odd = true
+  while stretch.passes(after) { (after, is_odd) = (@posts[after].after, not is_odd) }
+  if is_odd { [before, after] } else { none }
 }
 
 // Whether a shortcut ends at one of two points, or heads strictly between them. It needn't get
@@ -158,17 +166,43 @@ fn Obstacles.find_along(self, stretch: Stretch) -> [Size; 2]? {
 fn Obstacles.review_close_calls(edit self, stretch: Stretch) -> [Size; 2]? {
   if @close_calls is :ignore { return none }
 
-  (from, to) = (@posts[stretch.first].at, @posts[stretch.last].at)
   for post in stretch.first + 1..stretch.last {
-    for other in [@posts[post].before, @posts[post].after] {
-      if stretch.passes(other) { continue }
-      turn = Turn.if_slight(from, to, @posts[other].at) else continue
-      if @close_calls is :note { @noted.push(turn) }
-      if @close_calls is :check(map) and not map.keeps(turn) { return [other, other] }
+    pair = @odd_pair(stretch, post) else continue
+    if @close_calls is :check(map) {
+      for other in pair {
+        if @turn(stretch, other) is some(turn) and not map.keeps(turn) { return [other, other] }
+      }
+    } else if pair.any(other => @turn(stretch, other) is not none) {
+      @noted.push(CloseCall { stretch, pair })
     }
   }
 
   none
+}
+
+// Returns the turn that a shortcut makes with a post, if that's slight.
+fn Obstacles.turn(self, stretch: Stretch, post: Size) -> Turn? {
+  Turn.if_slight(@posts[stretch.first].at, @posts[stretch.last].at, @posts[post].at)
+}
+
+// Returns what a map has to keep for each shortcut to be clear at the time when it was taken.
+pub fn Obstacles.all_turns(self) -> List<Turn> {
+  @noted.flat_map(call => call.pair.filter_map(post => @turn(call.stretch, post)))
+}
+
+// Returns what a map has to keep for the lines to be apart as they are now. That's often much less,
+// since a shortcut needn't clear a point that was dropped later, or anything if it has been
+// replaced itself. If no kept point changes sides of any shortcut, no two of them can cross.
+pub fn Obstacles.final_turns(edit self) -> List<Turn> {
+  var turns = List<Turn>()
+  for i in 0..@noted.size {
+    CloseCall { stretch, pair } = @noted[i]
+    if not (@posts[stretch.first].is_kept and @posts[stretch.last].is_kept) { continue }
+    before = @nearest_kept(pair[0])
+    for post in [before, @posts[before].after] { turns.push(@turn(stretch, post) else continue) }
+  }
+
+  turns
 }
 
 fn Obstacles.drop_post(edit self, post: Size) {
@@ -178,14 +212,19 @@ fn Obstacles.drop_post(edit self, post: Size) {
 
 // This may put posts of one stretch out of order with each other, but never with another's.
 fn Obstacles.restore(edit self, post: Size) {
-  var before = @posts[post].before
-  while not @posts[before].is_kept { before = @posts[before].before }
-
-  // Those on the way now lead straight there, so that no later search walks it again.
-  var passed = post
-  while passed != before { passed = replace(edit @posts[passed].before, before) }
-
+  before = @nearest_kept(post)
   @link(post, @posts[before].after)
   @link(before, post)
   @posts[post].is_kept = true
+}
+
+// Returns the post itself if it's kept, or else the nearest before it that is.
+fn Obstacles.nearest_kept(edit self, post: Size) -> Size {
+  var kept = post
+  while not @posts[kept].is_kept { kept = @posts[kept].before }
+
+  // Those on the way now lead straight there, so that no later search walks it again.
+  var passed = post
+  while passed != kept { passed = replace(edit @posts[passed].before, kept) }
+  kept
 }

@@ -4,7 +4,6 @@
 // way of its shortcut. Shortcuts are taken one at a time, and the map is valid after each.
 
 import ../placing/chart { Chart }
-import ../placing/turns { Turn }
 import ../tracing/mesh { Mesh }
 import ../tracing/paths { Paths }
 import ../tracing/shapes { Line, Point }
@@ -33,18 +32,22 @@ pub fn lines_for_map(
   claim identical(map.placement(), (old map).placement())
 
   (thinned, noted) = thin_all(mesh, paths, tolerance, least_area, :note)
-  if map.settle(noted, mesh.crossings) { return thinned }
+  var obstacles = noted else return thinned
+  if map.settle(obstacles.final_turns(), mesh.crossings) { return thinned }
+
+  // Thinning again checks each shortcut as it's taken. This lets it take those that have room.
+  _ = map.settle(obstacles.all_turns(), mesh.crossings)
   thin_all(mesh, paths, tolerance, least_area, :check(map)).0
 }
 
-// Returns the lines, and any close calls that were noted.
+// Returns the lines, and what was in their way, unless the tolerance is 0.
 fn thin_all(
   mesh: Mesh,
   paths: Paths,
   tolerance: F64,
   least_area: F64,
   close_calls: CloseCalls,
-) -> (List<Line>, List<Turn>) {
+) -> (List<Line>, Obstacles?) {
   claim Pairing { whole: paths.lines, thinned: result.0 }.is_valid(tolerance, least_area)
 
   is_small = loops.find_small(mesh, paths, least_area)
@@ -52,7 +55,7 @@ fn thin_all(
     if is_small[i] { Line { level: paths.lines[i].level, points: [] } } else { paths.lines[i] }
   })
 
-  if tolerance == 0.0 { return (thinned, []) }
+  if tolerance == 0.0 { return (thinned, none) }
 
   var obstacles = Obstacles.new(thinned, mesh.rim, close_calls)
   for index, line in paths.lines {
@@ -69,7 +72,7 @@ fn thin_all(
     prove follows_up_to(thinned[index].points, [0, last], points, last, tolerance)
   }
 
-  (thinned, obstacles.noted)
+  (thinned, obstacles)
 }
 
 // A point that will be kept, and how many splits made the stretch that ends there.
