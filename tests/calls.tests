@@ -1,6 +1,7 @@
 // What the calls all owe their caller: how they ask for samples, and what they refuse.
 
 import contours { Line, Placement, PlacementProblem, Problem, Thinning, ThinningProblem }
+import sim
 import ./grids { placement_of }
 
 type Call = trace | lines | trace_thinned | lines_thinned | trace_placed | lines_placed
@@ -38,6 +39,15 @@ test "each sample is asked for once, row by row" {
   })
 
   expect asked == List.filled_by(width * height, i => (i % width, i / width))
+}
+
+type Length = Int where 0 <= it <= 3000
+
+test "a grid with no cells takes no more memory than the smallest" (call: Call, length: Length) {
+  (width, height) = each((length, 0), (length, 1), (0, length), (1, length))
+  smallest = sim.bytes_allocated(() => { _ = call.run(0, 0, [5.0], no_sample) })
+  expect sim.bytes_allocated(() => { _ = call.run(width, height, [5.0], (x, y) => F64(x + y)) })
+    <= smallest
 }
 
 test "a side that's negative or too long is refused before any sample is asked for" {
@@ -88,7 +98,10 @@ test "a sample that isn't finite is refused, even if it's on no known cell" {
   bad = each(F64.nan(), F64.infinity(), -F64.infinity())
   other: F64? = each(0.0, none)
   rows = [[other, other, other], [other, other, bad]]
-  expect each(Call.all).run(3, 2, [], (x, y) => rows[y][x]) fails :sample_not_finite(2, 1)
+  call = each(Call.all)
+  expect call.run(3, 2, [], (x, y) => rows[y][x]) fails :sample_not_finite(2, 1)
+  expect call.run(3, 1, [], (x, _) => rows[1][x]) fails :sample_not_finite(2, 0)
+  expect call.run(1, 3, [], (_, y) => rows[1][y]) fails :sample_not_finite(0, 2)
 }
 
 data Unreadable { row: Int }
