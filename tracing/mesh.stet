@@ -86,6 +86,8 @@ pub fn Mesh.new<E>(
     succeeds
   }
 
+  if width < 2 or height < 2 { return Mesh.without_cells(width, height, levels, sample) }
+
   mesh = Mesh { grid: proof_only(Grid { samples: SpecMap<Place, F64>(), levels }) }
   var sweep = Sweep { levels, mesh, tops: List<Edge?>.filled(width, none) }
   var lower = List<Corner?>.filled(width, none), upper = List<Corner?>.filled(width, none)
@@ -149,6 +151,54 @@ pub fn Mesh.new<E>(
   sweep.add_row(height - 1, upper, lower)
   proof sweep_is_finished(sweep.mesh, height)
   take sweep.mesh
+}
+
+// With no cells, no row has to be kept. Each sample is still asked for, since that can fail.
+fn Mesh.without_cells<E>(
+  width: Size,
+  height: Size,
+  levels: Levels,
+  sample: fn(Int, Int) -> F64? fails E,
+) -> Mesh fails E {
+  require width < 2 or height < 2
+
+  claim if succeeds { result.is_valid() and identical(result.grid.levels, levels) }
+  claim if succeeds { result.grid.has_samples(width, height, sample) }
+  claim if every x: Size {
+    every y: Size {
+      if x < width and y < height { sample(x, y) succeeds }
+    }
+  } {
+    succeeds
+  }
+
+  spec var samples = SpecMap<Place, F64>()
+  for y in 0..height {
+    invariant Grid { samples, levels }.has_samples(width, y, sample)
+
+    for x in 0..width {
+      invariant every place, _ in samples {
+        0 <= place.x < width and 0 <= place.y and place.is_before(Place { x, y })
+      }
+
+      invariant every i in 0..width {
+        every j in 0..=y {
+          if Place { x: i, y: j }.is_before(Place { x, y }) {
+            sample(i, j) succeeds and identical(samples.get(Place { x: i, y: j }), sample(i, j))
+          }
+        }
+      }
+
+      known = sample(x, y)
+      spec samples = if known is some(value) {
+        samples.with_entry(Place { x, y }, value)
+      } else {
+        samples
+      }
+    }
+  }
+
+  Mesh { grid: proof_only(Grid { samples, levels }) }
 }
 
 // Adds the cells between the rows y and y + 1.
