@@ -231,6 +231,15 @@ test "cliffs keep the grid's points even where there are few F64s to a cell" {
   expect_moved(cliffs(u32(each(12, 19)), 5), List.filled_by(20, i => F64(i) / 5.0), placement, 2.0)
 }
 
+// Two shortcuts leave one point at almost the same angle, with another line's point between them.
+// On this map, no F64 is between them until both points are hundreds of ticks from their sample.
+test "a point in a narrow wedge keeps its place there" {
+  grid =
+    Grid.of_numbers([[0.1, 1.0, 0.001], [1.0, 1e-9, 0.01], [0.001, 0.0, 0.0], [0.001, 0.01, 0.01]])
+  placement = placement_of((707_721.0, 373_674.0), (-0.04978578, -0.02))
+  expect_moved(grid, [1e-9, 2e-9], placement, 2.25)
+}
+
 // A strip of data between the rim and a cliff. The line at 0 follows the cliff for 21 cells, and
 // then passes a sample that's exactly on the level 3.
 pub const strip = [[3.0] + List.filled(20, 2.0) + [3.0, -9999.0], List.filled(23, -9999.0)]
