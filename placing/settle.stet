@@ -55,7 +55,13 @@ pub fn Chart.settle(edit self, turns: [Turn], crossings: [Crossing]) -> Bool {
       }
 
       for corner in corners {
-        moves += @widen(turn, corner, crossings, indexes[turn.corners[corner]])
+        (area, gain) = (@area(turn), @gain(turn, corner))
+        if area > 0 or gain == 0 { continue }
+
+        // If its edge is almost in line with the opposite side, this can be thousands of ticks.
+        needed = -area / gain.abs() + 1
+        index = indexes[turn.corners[corner]]
+        moves += @slide(crossings, index, gain.sign(), needed + overshoot(round, edit rng))
       }
 
       if moves > turns.size + spare_moves { return false }
@@ -63,6 +69,12 @@ pub fn Chart.settle(edit self, turns: [Turn], crossings: [Crossing]) -> Bool {
   }
 
   false
+}
+
+// Moves that are just far enough would only creep along a narrow wedge between two shortcuts. So a
+// few go some ticks farther, which can be more with each round, up to the most that a step has.
+fn overshoot(round: Size, edit rng: random.Rng) -> Int {
+  if round > 0 and rng.chance(0.25) { 1 << rng.below(min(round, 53)) } else { 0 }
 }
 
 // Returns the index of each corner that's a crossing. The others are samples, which stay put.
@@ -75,17 +87,6 @@ fn find_corners(turns: [Turn], crossings: [Crossing]) -> Map<Vector, Size> {
   }
 
   indexes
-}
-
-// Moves one corner of a turn just far enough for the map to keep it, or else as far as it can go.
-// If its edge is almost in line with the opposite side, that can be thousands of ticks. Returns how
-// many crossings were moved.
-fn Chart.widen(edit self, turn: Turn, corner: Size, crossings: [Crossing], index: Size) -> Size {
-  claim identical(@x, old @x) and identical(@y, old @y)
-
-  (area, gain) = (@area(turn), @gain(turn, corner))
-  if area > 0 or gain == 0 { return 0 }
-  @slide(crossings, index, gain.sign(), -area / gain.abs() + 1)
 }
 
 // Moves a crossing along its edge, up the map's axis if `sign` is 1 and down if it's -1, and pushes

@@ -62,7 +62,7 @@ test "cliffs and densities make valid maps with those points" (ladder: Ladder, s
   expect_moved(grid, levels, placement, tolerance)
 }
 
-// With cells of 0.11 mm, there's often no room for the grid's points.
+// With cells of 0.11 mm, there's sometimes no room for the grid's points.
 test "cliffs and densities make valid maps near the limit" (ladder: Ladder, seed: u32) {
   set_time_limit(120s)
   Case { grid, levels, placement: drawn, tolerance } = ladder.draw(seed, 7)
