@@ -256,6 +256,24 @@ test "where a map has no room for the grid's shortcuts, lines keep other points 
   expect_valid_map(grid, placed, placement)
 }
 
+// One shortcut needs the crossing below the sample (2, 3) to be at most 42 ticks from it, and
+// another needs it to be at least 92, with all their other corners a whole slack out of the way.
+test "where two shortcuts have no room together, one line keeps another point" {
+  grid = Grid.of_numbers([
+    [1e-4, 1e-8, 1e-6, 1e-6, 0.0],
+    [0.01, 0.1, 1e-7, 1.0, 1e-7],
+    [1e-6, 1e-9, 0.1, 1.0, 0.0],
+    [0.01, 1.0, 1e-9, 0.0, 1e-5],
+  ])
+
+  (levels, thinning) = ([1e-9, 1e-7, 1e-3, 1.0], Thinning { tolerance: 1.5 })
+  placement = Setting { kind: 0, flips_x: false, flips_y: each(false, true) }.placement()
+  (placed, plain) = (grid.placed(levels, placement, thinning), grid.thinned(levels, thinning))
+  expect placed.lines.sum(line => line.points.size) == plain.lines.sum(line => line.points.size) + 1
+  expect_same_parts(placed, plain)
+  expect_valid_map(grid, placed, placement)
+}
+
 // Here the line at 3 runs all along the strip, and is thinned after the line at 0. So the point
 // that there would be no room for isn't on the map.
 test "a shortcut needs no room on the map for a point that's dropped later" {
