@@ -1,11 +1,11 @@
 # Notes
 
 ## Open questions
-- The ticket asks for the same lines on the map as on the grid, but rules 1 and 2 come first. If no
-  small shifts are found that keep the grid's thinned lines apart on the map, the lines there keep
-  other points. Is that better than a refusal? At 2 cm, it took hundreds of levels along a cliff.
-- `levels_too_crowded` depends on the data, so it comes after the samples are asked for. Refusing by
-  the count of levels could come before, but would turn away grids that work. Is this the right one?
+- With cells of 2 cm or more in UTM, cliffs of -9999 and densities should keep the grid's points. A
+  very few can't, such as a straight cliff of about 20 cells along the rim (see "Where the map has
+  no room" in README.md). No shift along a cell's side is enough there, so rules 1, 2 and 4 come
+  first, and a line keeps another point. Moving samples too might make room, but would bend the rows
+  and the rim, so that bands no longer cover just the known cells. Is it right not to?
 
 ## Rules that always hold
 1. Contours never cross or touch, at one level or at different ones, thinned or not.
@@ -19,6 +19,7 @@
 6. Every hole belongs to the polygon directly around it, however deeply islands nest.
 7. Tracing costs about cells times levels at most, and asks for each sample once. Thinning's time
    grows about in step with the cells and the unthinned points, however long or nested the lines.
+   A grid with no cells takes no more memory than the smallest, however wide or tall it is.
 8. A thinned line keeps some of its own points, in order. Each that it drops is within the tolerance
    of the segment that replaces it, and every other line and gap stays on the same side of it.
 9. Thinning loses just the loops that enclose less than the least area and no untraced cell.
@@ -27,6 +28,8 @@
     grid.
 11. Higher ground is on a line's left, outlines run counterclockwise and holes run clockwise. With a
     placement, that's on the map, with its y pointing up, whatever the steps' signs.
+12. A thinned line or ring has the same points on the map as on the grid. Where no shifts are found
+    that hold those lines apart, they keep other points within the tolerance, with no refusal.
 
 ## Other rules
 - Levels that differ only in the sign of zero are one level.

@@ -52,7 +52,8 @@ level to the highest. `lines` takes the same arguments, and returns only the lin
 - `width` and `height` count samples, and sample (x, y) is at the point (x, y).
 - `levels` can be in any order, and repeats are dropped.
 - `sample(x, y)` returns a number, or none if it's missing. It's called once for each sample, row by
-  row, and only two rows are kept. If it fails, the call fails in the same way.
+  row. Only two rows are kept, or none if the grid has no cells. If it fails, the call fails in the
+  same way.
 
 | Type | What it holds |
 |-|-|
@@ -187,12 +188,33 @@ half a step on each axis.
   points. A map's F64s can be coarser than 2^-28 of a cell, so converting points yourself can make
   lines cross and tiny loops collapse. These calls shift points along their cells' sides to prevent
   that, within the thousandth of a step.
-- **Thinned lines keep the same points as on the grid,** unless no shifts are found that hold them
-  apart. Then the lines there keep others, usually more, within the same tolerance. With 2 cm cells
-  in UTM, that has only been seen with hundreds of levels packed together, as they are beside a
-  no-data value of -3.4e38. Return none for such a sample.
+- **Thinned lines keep the same points as on the grid,** unless the map has no room for them.
 
-Placing takes one to three times as long as `trace_thinned`, or up to 15 times in that last case.
+Placing usually takes one to three times as long as `trace_thinned`. A large grid that's speckled
+with a no-data value can take six times, and one where the map has no room about 20.
+
+### Where the map has no room
+
+A thinned line can clear another by less than the map's F64s can show. The calls then search for
+shifts that hold the two apart. If they find none, the lines there keep other points, usually one
+more, within the same tolerance. The call doesn't say so, and all the other rules still hold.
+
+It takes a map whose F64s are coarse, and has only been seen where they're over 2^-28 of a cell
+apart. In UTM, that means cells under 50 cm. These are the known ways, in the far north of UTM's
+range:
+
+| Where | What it takes |
+|-|-|
+| A long, straight cliff | A no-data value such as -9999 is left in along a row or a column, and a line follows it past a sample that's exactly on another level. It has to do so for about 20 cells at 2 cm, 200 at 10 cm, or 2,000 at 25 cm. |
+| Values over many powers of ten | Two lines that both pass very close to samples each need the other to give way. At 2 cm, 3 of a million drawn densities had that, with values of 0 and from 1e-9 to 1. |
+| Many levels along a cliff | Beside a no-data value of -3.4e38 at 2 cm, it has been seen with 2,000 levels, and not with 1,000. The search then stops early, so lines elsewhere in the grid may differ too. |
+| Cells under 2 cm | It gets likelier as they shrink. At 2 mm, it happened in 3% of the drawn surveys below. |
+
+At 2 cm, it happened in none of a million drawn surveys of up to 30 by 30, with whole numbers from 0
+to 9, two to ten levels, and 10% to 50% of the samples at -9999 or -32768. To have no cliff at all,
+return none for a missing sample.
+
+### Refusals
 
 The calls fail as `trace_thinned` does, or with a `PlacementProblem`. Here an axis's *reach* is how
 far from 0 the grid gets on it.
@@ -247,7 +269,7 @@ placing/laws.stet has the exact statements.
 - **The result is a thinned one, moved.** It comes from lines and bands on the grid that follow the
   first four rules of thinning above. It isn't proved that those are the ones that `trace_thinned`
   returns. So having the same points, polygons and holes, in the same order, is only tested, and the
-  points [can differ](#map-coordinates).
+  points [can differ](#where-the-map-has-no-room).
 - **Points are in their places,** to within a thousandth of a step of the formula as F64s work it
   out. Each line and ring is reversed just if one step is negative and the other isn't. Both are
   proved for steps whose size is from 1e-15 to 1e15 and coordinates up to 1e25, and only tested
@@ -301,13 +323,14 @@ aren't proved are checked too.
   placement refuse a NaN or infinite sample.
 - That `lines`, `lines_thinned` and `lines_placed` return just the lines of the matching `trace`
   call, in the same order.
-- Time.
+- Time and memory.
 
 | Where | What it does |
 |-|-|
-| tests/ | Checks every rule about results by brute force, in exact arithmetic. It uses generated grids of up to 16 by 16 with gaps, ties and extreme values, and every two-cell grid of three values and gaps. Thinning is checked on the generated grids, with distances to within 1e-12, and exact ties in examples. Maps are checked on those grids too, in UTM, in degrees and near the limits, with every sign of step. |
+| tests/ | Checks every rule about results by brute force, in exact arithmetic. It uses generated grids of up to 16 by 16 with gaps, ties and extreme values, and every two-cell grid of three values and gaps. Thinning is checked on the generated grids, with distances to within 1e-12, and exact ties in examples. Maps are checked on those grids too, in UTM, in degrees and near the limits, with every sign of step. Drawn cliffs and densities of up to 30 by 30 have to keep the grid's points in UTM. |
 | test/large.stet | Checks every point, segment, ring and hole of nine grids with about a million samples or levels, against the textbook's table. Those have no values that overflow. |
 | test/speed.stet | Checks that 64 times the samples cost at most 7 times as much for each sample, level and point, and at most 10 times what sorting takes for each number. Thinning has the first of those limits, also on a spiral, a zigzag and deeply nested lines. |
 | test/tile.stet | Thins a rugged tile of 3601 by 3601. Checks every line's course, that no lines meet, the bands' total area, the count of points and the time. |
-| test/drone.stet | Places a rugged survey of 1201 by 1201 with 2 cm cells at a northing of 9,999 km, thinned and not. Checks every point against the grid's, that no lines meet, and the time. |
+| test/drone.stet | Places a rugged survey of 1201 by 1201 with 2 cm cells at a northing of 9,999 km, thinned and not. Checks every point against the grid's, that no lines meet, and the time. Checks the points and lines of a noisy one with no-data values left in, too. |
+| test/no_cells.stet | Checks that the widest grids of no rows or one row take no more memory than the tallest, in every call. |
 | test/most_levels.stet | Tries both sides of the limit on levels. It takes 2 GB. |
