@@ -113,3 +113,21 @@ test "a drone survey has room for 10,000 lines at the top of a cliff, but not fo
   expect cliff.placed(List.filled_by(10_000, i => F64(i)), placement).lines.size == 10_000
   expect cliff.placed(List.filled_by(11_100, i => F64(i)), placement) fails :levels_too_crowded
 }
+
+test "11,000 lines fit across a corner at a northing of 9,999 km, and 11,100 are refused" {
+  corner = Grid.of_numbers([[-3.4e38, 200.0], [200.0, 200.0]])
+  placement = placement_of((500_000.0, 9_999_000.0), (0.02, -0.02))
+  levels = List.filled_by(11_100, i => F64(i) / 100.0)
+  expect corner.placed(levels, placement) fails :levels_too_crowded
+
+  // Each goes from the north side to the west side, farther from the corner than the one before.
+  lines = corner.placed(levels[..11_000], placement).lines
+  expect lines.size == 11_000
+  var east = 500_000.0, south = 9_999_000.0
+  for line in lines {
+    [on_north, on_west] = line.points.sorted_by(point => -point.y) else panic("it has two points")
+    expect on_north.y == 9_999_000.0 and on_west.x == 500_000.0
+    expect on_north.x > east and on_west.y < south
+    (east, south) = (on_north.x, on_west.y)
+  }
+}
