@@ -112,7 +112,7 @@ test "a map has the grid's results, and they follow the rules there" (
   expect_same_parts(placed, plain)
   expect_valid_map(grid, placed, placement)
 
-  // Near the limit, there isn't always room to keep the grid's shortcuts (see NOTES.md).
+  // Near the limit, there isn't always room for the grid's shortcuts (rule 10 of NOTES.md).
   if setting.kind < 5 or thinning.tolerance == 0.0 { expect_same_points(placed, plain, placement) }
 }
 

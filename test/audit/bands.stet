@@ -1,4 +1,4 @@
-// Audits a result's bands against rules 4 to 6 of NOTES.md, given that its lines are right.
+// Audits a result's bands against rules 4 to 6 and 9 of NOTES.md, given that its lines are right.
 
 import contours { Contours, Line, Point, Polygon }
 import ./survey { Exact, GridEdge, Mismatch, Survey, unit }

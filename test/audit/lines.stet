@@ -1,4 +1,4 @@
-// Audits a result's lines against rules 1 to 3 of NOTES.md.
+// Audits a result's lines against rules 1 to 3 and 9 of NOTES.md.
 //
 // Each level has to have just the textbook's segments, and the points on an edge have to be in
 // order of level. The tests in tests/ check with exact geometry that such segments never meet.
