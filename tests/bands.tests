@@ -1,5 +1,6 @@
 import contours { Band }
 import ./grids { Grid, path_text }
+import ./thinning { areas }
 
 pub fn hole_counts(bands: [Band]) -> List<List<Int>> {
   bands.map(band => band.polygons.map(polygon => polygon.holes.size))
@@ -17,6 +18,13 @@ test "a hill is a hole in the band below it" {
 test "a band that the data never reaches has no polygons" {
   expect hole_counts(Grid.of(["55", "55"]).trace([1.0, 5.0, 9.0]).bands) == [[], [], [0], []]
   expect hole_counts(Grid.of(["5.", "55"]).trace([1.0]).bands) == [[], []]
+}
+
+test "levels that differ only in the sign of zero have one line and two bands" {
+  (grid, levels) = (Grid.of_numbers([[-1.0, 1.0], [-1.0, 1.0]]), [0.0, -0.0, 0.0])
+  traced = grid.trace(levels)
+  expect traced.lines.map(line => path_text(line.points)) == ["0.5,1 0.5,0"]
+  expect areas(traced) == [0.5, 0.5] and grid.lines(levels) == traced.lines
 }
 
 test "a grid with no cells has only empty bands" {

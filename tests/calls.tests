@@ -80,6 +80,23 @@ test "a bad placement is refused before any sample is asked for" {
   expect call.run(3, 3, [20.0], no_sample, placement: placement) fails :bad_placement
 }
 
+test "of several bad arguments, the first that's checked is the one that's refused" {
+  (call, flat) = (each(Call.trace_placed, Call.lines_placed), placement_of((0.0, 0.0), (0.0, 0.0)))
+  (nan, bad_area) = (F64.nan(), Thinning { least_area: -1.0 })
+  expect call.run(
+    -1,
+    2,
+    [nan],
+    no_sample,
+    Thinning { ..bad_area, tolerance: -1.0 },
+    flat,
+  ) fails :bad_tolerance
+  expect call.run(-1, 2, [nan], no_sample, bad_area, flat) fails :bad_least_area
+  expect call.run(each(-1, 2), 2, [nan], no_sample, Thinning {}, flat) fails :level_not_finite(0)
+  expect call.run(-1, 2, [1.0], no_sample, Thinning {}, flat) fails :size_out_of_range(-1, 2)
+  expect call.run(2, 2, [1.0], no_sample, Thinning {}, flat) fails :bad_placement
+}
+
 test "each axis's far end is found from its own side" {
   (call, wide) =
     (each(Call.trace_placed, Call.lines_placed), placement_of((0.0, 0.0), (1e308, 1.0)))

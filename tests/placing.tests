@@ -54,6 +54,47 @@ test "higher ground is on a line's left, whatever the steps' signs" {
   expect path_text(traced.lines[0].points) == expected and areas(traced) == [4.0, 12.0]
 }
 
+test "a saddle on a north-up map is joined at its mean, and parted above it" {
+  (saddle, placement) = (Grid.of(["40", "04"]), placement_of((100.0, 50.0), (8.0, -4.0)))
+  traced = saddle.placed([2.0, 3.0], placement)
+  expect traced.lines.map(line => (line.level, path_text(line.points))) == [
+    (2.0, "108,48 104,50"),
+    (2.0, "100,48 104,46"),
+    (3.0, "100,49 102,50"),
+    (3.0, "108,47 106,46"),
+  ]
+
+  expect traced.bands.map(band => band.polygons.map(polygon => area(polygon.outline)))
+    == [[4.0, 4.0], [22.0], [1.0, 1.0]]
+  expect saddle.placed_lines([2.0, 3.0], placement, Thinning {}) == traced.lines
+}
+
+test "cells that touch only at a corner are separate polygons on a map" {
+  (grid, placement) =
+    (Grid.of(["00.", "000", ".00"]), placement_of((1000.0, 2000.0), (10.0, -10.0)))
+  traced = grid.placed([], placement)
+  expect traced.lines.is_empty() and grid.placed_lines([], placement, Thinning {}).is_empty()
+
+  [band] = traced.bands else panic("expected one band")
+  expect band.lower is none and band.upper is none and hole_counts([band]) == [[0, 0]]
+  for polygon in band.polygons {
+    expect polygon.outline.size == 5 and area(polygon.outline) == 100.0
+    expect polygon.outline.has(Point { x: 1010.0, y: 1990.0 })
+  }
+}
+
+test "a small loop stays on a map only if it's around a gap" {
+  (middle, loop_areas, band_areas): (Str, List<F64>, List<F64>) =
+    each(("04.40", [850.0], [750.0, 450.0]), ("04040", [], [1600.0, 0.0]))
+  crater = Grid.of(["00000", "04440", middle, "04440", "00000"])
+  (placement, thinning) =
+    (placement_of((1000.0, 2000.0), (10.0, -10.0)), Thinning { least_area: 9.0 })
+  traced = crater.placed([2.0], placement, thinning)
+  expect traced.lines.all(line => line.is_closed())
+  expect traced.lines.map(line => area(line.points)) == loop_areas and areas(traced) == band_areas
+  expect crater.placed_lines([2.0], placement, thinning) == traced.lines
+}
+
 test "a one-second tile's bands stop at its gap" {
   second = 1.0 / 3600.0
   traced = slope_with_gap.placed([1.0], placement_of((-120.0, 38.0), (second, -second)))
@@ -105,6 +146,21 @@ test "the grid's own placement changes nothing" {
 test "a peak that's exactly on a level keeps its tiny loop in a drone survey" {
   traced = peak.placed([40.0], placement_of((833_000.0, 9_999_000.0), (0.02, each(0.02, -0.02))))
   expect area(traced.lines[0].points) > 0.0 and area(traced.bands[0].polygons[0].holes[0]) < 0.0
+}
+
+test "a peak's tiny loop goes from a map only if the least area is over 2^-55" {
+  placement = placement_of((500_000.0, 9_000_000.0), (0.02, -0.02))
+  (exact, more) = (Thinning { least_area: 1.0.ldexp(-55) }, Thinning { least_area: 3e-17 })
+  kept = peak.placed([40.0], placement, exact)
+  [line] = kept.lines else panic("expected one line")
+  expect line.is_closed() and line.points.size == 5
+  expect Set.of(line.points.map(point => (point.x.bits(), point.y.bits()))).size == 4
+  expect kept.bands[0].polygons[0].holes == [line.points.reversed()]
+  expect peak.placed_lines([40.0], placement, exact) == kept.lines
+
+  lost = peak.placed([40.0], placement, more)
+  expect lost.lines.is_empty() and hole_counts(lost.bands) == [[0], []]
+  expect peak.placed_lines([40.0], placement, more).is_empty()
 }
 
 test "a drone survey has room for 10,000 lines at the top of a cliff, but not for 11,100" {

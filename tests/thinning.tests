@@ -5,7 +5,7 @@ import ./bands { hole_counts }
 import ./geometry { Exact, are_disjoint, double_area, segments_of, unit, winding }
 import ./grids { Grid, path_text }
 
-fn areas(traced: Contours) -> List<F64> {
+pub fn areas(traced: Contours) -> List<F64> {
   traced.bands.map(band => {
     rings = band.polygons.flat_map(polygon => [polygon.outline] + polygon.holes)
     F64(rings.sum(ring => double_area(segments_of(ring)))) / F64(2 * unit * unit)
