@@ -6,6 +6,7 @@ pub module
 import ./placing/axis { Axis }
 import ./placing/chart { Chart }
 import ./placing/laws as placing_laws { are_placed_bands, are_placed_lines, is_placeable }
+import ./placing/map_lines
 import ./thinning/laws { are_remaining, are_thinned, are_thinned_bands }
 import ./thinning/thin
 import ./tracing/bands
@@ -291,7 +292,7 @@ pub fn trace_placed<E>(
   paths = Paths.new(mesh, sorted)
   proof results.paths_are_contours(paths, mesh, paths.lines)
   var map = Chart.of(x, y, mesh.crossings) else fail PlacementProblem.levels_too_crowded
-  thinned = thin.lines_for_map(mesh, paths, thinning.tolerance, thinning.least_area, edit map)
+  thinned = map_lines.thin_for_map(mesh, paths, thinning.tolerance, thinning.least_area, edit map)
   filled = bands.fill(mesh, paths, sorted, thinned)
   var traced = Contours { lines: remaining_by_level(thinned), bands: filled }
   map.place_lines(edit traced.lines)
@@ -341,7 +342,7 @@ pub fn lines_placed<E>(
   paths = Paths.new(mesh, sorted)
   proof results.paths_are_contours(paths, mesh, paths.lines)
   var map = Chart.of(x, y, mesh.crossings) else fail PlacementProblem.levels_too_crowded
-  thinned = thin.lines_for_map(mesh, paths, thinning.tolerance, thinning.least_area, edit map)
+  thinned = map_lines.thin_for_map(mesh, paths, thinning.tolerance, thinning.least_area, edit map)
   var remaining = remaining_by_level(thinned)
   map.place_lines(edit remaining)
   remaining

@@ -8,28 +8,14 @@
 // column keeps its points in order. The area is empty just if its outline passes an even number of
 // times between each two neighbours there that aren't its own. To check that takes a step for each
 // point of the stretch, however large the area is, and however many lines are near.
-//
-// On a map, the rows and columns have the same points in the same order. So a shortcut is clear
-// there too, as long as it still goes between the same pairs of neighbours.
 
-import ../placing/chart { Chart }
-import ../placing/turns { Turn }
 import ../tracing/mesh { RimEdge }
 import ../tracing/shapes { Line }
 import ../tracing/spacing { steps }
 import ./exact { Vector }
 
-// What to do about a shortcut that's only just clear on the grid. `check` blocks it unless it's
-// clear on that map too.
-pub type CloseCalls = ignore | note | check(Chart)
-
 // Each line's posts are together and in order, from its index in `starts`. The rim's come last.
-pub type Obstacles {
-  posts: List<Post>,
-  starts: List<Size>,
-  close_calls: CloseCalls,
-  noted: List<CloseCall> = [],
-}
+pub type Obstacles { posts: List<Post>, starts: List<Size> }
 
 // A point, and its neighbours on its row or column. Both of those begin and end at the rim. Once a
 // post is dropped, following `before` still leads to the nearest that's kept.
@@ -38,12 +24,9 @@ data Post { at: Vector, before: Size = 0, after: Size = 0, is_kept: Bool = true 
 // The posts at the two ends of part of a line.
 pub data Stretch { first: Size, last: Size }
 
-// A shortcut that was taken, and a pair that it goes between, only just clearing one of them.
-data CloseCall { stretch: Stretch, pair: [Size; 2] }
-
 fn Stretch.passes(self, post: Size) -> Bool { @first < post < @last }
 
-pub fn Obstacles.new(lines: [Line], rim: [RimEdge], close_calls: CloseCalls) -> Obstacles {
+pub fn Obstacles.new(lines: [Line], rim: [RimEdge]) -> Obstacles {
   var rows = List.filled(rim.map(edge => edge.y + 1).max() else 0, List<Entry>())
   var columns = List.filled(rim.map(edge => edge.x + 1).max() else 0, List<Entry>())
   var posts = List<Post>(), starts = List<Size>()
@@ -69,7 +52,7 @@ pub fn Obstacles.new(lines: [Line], rim: [RimEdge], close_calls: CloseCalls) -> 
     posts.grow_by(2, Post { at })
   }
 
-  var obstacles = Obstacles { posts, starts, close_calls }
+  var obstacles = Obstacles { posts, starts }
   for edit row in rows { obstacles.link_in_order(edit row) }
   for edit column in columns { obstacles.link_in_order(edit column) }
   obstacles
@@ -92,12 +75,25 @@ pub fn Obstacles.stretch(self, line: Size, from: Size, to: Size) -> Stretch {
   Stretch { first: @starts[line] + from, last: @starts[line] + to }
 }
 
-// A shortcut stays blocked at least until one of these two posts is dropped.
-pub type Outcome = taken | blocked([Size; 2])
+pub fn Obstacles.at(self, post: Size) -> Vector { @posts[post].at }
+
+pub fn Obstacles.is_kept(self, post: Size) -> Bool { @posts[post].is_kept }
+
+// A shortcut stays blocked at least until this post is dropped, or one of these two is.
+pub type Blocker = post(Size) | pair([Size; 2])
+
+pub type Outcome = taken | blocked(Blocker)
 
 // Drops the points between a stretch's ends, unless something is in the way. The ends have to be
 // different points, and a loop has to keep a third.
-pub fn Obstacles.try_shortcut(edit self, stretch: Stretch) -> Outcome {
+//
+// `veto` is only asked about a shortcut that's clear, while the stretch has all its points. It can
+// name a post that blocks the shortcut all the same. If it doesn't, the shortcut is taken.
+pub fn Obstacles.try_shortcut(
+  edit self,
+  stretch: Stretch,
+  veto: fn(Obstacles, Stretch) -> Size?,
+) -> Outcome {
   // The check needs every point of the stretch, so any that were dropped come back for it. Nothing
   // has changed sides since, so the answer holds for the thinned stretch too.
   var restored = List<Size>()
@@ -107,19 +103,28 @@ pub fn Obstacles.try_shortcut(edit self, stretch: Stretch) -> Outcome {
     restored.push(post)
   }
 
-  if (@find_enclosed(stretch) else @find_along(stretch) else @review_close_calls(stretch))
-      is some(posts) {
+  if @find_blocker(stretch, veto) is some(blocker) {
     for post in reverse restored { @drop_post(post) }
-    return :blocked(posts)
+    return :blocked(blocker)
   }
 
   for post in stretch.first + 1..stretch.last { @drop_post(post) }
   :taken
 }
 
+fn Obstacles.find_blocker(
+  self,
+  stretch: Stretch,
+  veto: fn(Obstacles, Stretch) -> Size?,
+) -> Blocker? {
+  if @find_enclosed(stretch) is some(pair) { return :pair(pair) }
+  :post(try (@find_along(stretch) else veto(self, stretch)))
+}
+
 // Returns two neighbours that the stretch and its shortcut pass between an odd number of times.
 // Where it's the shortcut that makes it odd, there's another such pair on that row or column.
-fn Obstacles.find_enclosed(self, stretch: Stretch) -> [Size; 2]? {
+// It runs for every shortcut, and each kind of veto would otherwise reach it by a call.
+inline fn Obstacles.find_enclosed(self, stretch: Stretch) -> [Size; 2]? {
   ends = [@posts[stretch.first].at, @posts[stretch.last].at]
   for post in stretch.first + 1..stretch.last {
     [before, after] = @odd_pair(stretch, post) else continue
@@ -130,8 +135,8 @@ fn Obstacles.find_enclosed(self, stretch: Stretch) -> [Size; 2]? {
 }
 
 // Returns two neighbours, if the stretch alone passes between them an odd number of times, and this
-// post is the first of those.
-fn Obstacles.odd_pair(self, stretch: Stretch, post: Size) -> [Size; 2]? {
+// post is the first of those. A shortcut that's clear goes between each such pair.
+pub fn Obstacles.odd_pair(self, stretch: Stretch, post: Size) -> [Size; 2]? {
   before = @posts[post].before
   if stretch.passes(before) { return none }
 
@@ -148,8 +153,8 @@ fn goes_between(ends: [Vector; 2], pair: [Vector; 2]) -> Bool {
   a < 0 < b or b < 0 < a or ends.has(pair[0]) or ends.has(pair[1])
 }
 
-// If the shortcut runs along a row or a column, returns another post that's on it, twice.
-fn Obstacles.find_along(self, stretch: Stretch) -> [Size; 2]? {
+// If the shortcut runs along a row or a column, returns another post that's on it.
+fn Obstacles.find_along(self, stretch: Stretch) -> Size? {
   (from, to) = (@posts[stretch.first].at, @posts[stretch.last].at)
   is_along = if from.y % steps == 0 { from.y == to.y } else { from.x == to.x }
   if not is_along { return none }
@@ -158,51 +163,15 @@ fn Obstacles.find_along(self, stretch: Stretch) -> [Size; 2]? {
   loop {
     post = if from.x + from.y < to.x + to.y { @posts[post].after } else { @posts[post].before }
     if @posts[post].at == to { return none }
-    if not stretch.passes(post) { return [post, post] }
+    if not stretch.passes(post) { return post }
   }
 }
 
-// Takes a shortcut that's clear on the grid. If the map puts a post in its way, returns that twice.
-fn Obstacles.review_close_calls(edit self, stretch: Stretch) -> [Size; 2]? {
-  if @close_calls is :ignore { return none }
-
-  for post in stretch.first + 1..stretch.last {
-    pair = @odd_pair(stretch, post) else continue
-    if @close_calls is :check(map) {
-      for other in pair {
-        if @turn(stretch, other) is some(turn) and not map.keeps(turn) { return [other, other] }
-      }
-    } else if pair.any(other => @turn(stretch, other) is not none) {
-      @noted.push(CloseCall { stretch, pair })
-    }
-  }
-
-  none
-}
-
-// Returns the turn that a shortcut makes with a post, if that's slight.
-fn Obstacles.turn(self, stretch: Stretch, post: Size) -> Turn? {
-  Turn.if_slight(@posts[stretch.first].at, @posts[stretch.last].at, @posts[post].at)
-}
-
-// Returns what a map has to keep for each shortcut to be clear at the time when it was taken.
-pub fn Obstacles.all_turns(self) -> List<Turn> {
-  @noted.flat_map(call => call.pair.filter_map(post => @turn(call.stretch, post)))
-}
-
-// Returns what a map has to keep for the lines to be apart as they are now. That's often much less,
-// since a shortcut needn't clear a point that was dropped later, or anything if it has been
-// replaced itself. If no kept point changes sides of any shortcut, no two of them can cross.
-pub fn Obstacles.final_turns(edit self) -> List<Turn> {
-  var turns = List<Turn>()
-  for i in 0..@noted.size {
-    CloseCall { stretch, pair } = @noted[i]
-    if not (@posts[stretch.first].is_kept and @posts[stretch.last].is_kept) { continue }
-    before = @nearest_kept(pair[0])
-    for post in [before, @posts[before].after] { turns.push(@turn(stretch, post) else continue) }
-  }
-
-  turns
+// Returns the kept neighbours that have taken the place of a pair: the nearest at or before its
+// first post, and the next after that.
+pub fn Obstacles.kept_pair(edit self, pair: [Size; 2]) -> [Size; 2] {
+  before = @nearest_kept(pair[0])
+  [before, @posts[before].after]
 }
 
 fn Obstacles.drop_post(edit self, post: Size) {

@@ -1,22 +1,16 @@
-import ../placing/axis { Axis }
 import ../tracing/levels { Levels }
 import ../tracing/mesh { Mesh }
 import ../tracing/paths { Paths }
 
 // Tries shortcuts in turn on the lines at level 2, and returns which were taken. Each is a line's
 // index and two of its points'. A sample is a digit, or "." if it's missing.
-fn taken(rows: [Str], shortcuts: [(Size, Size, Size)], axes: (Axis, Axis)? = none) -> List<Bool> {
+fn taken(rows: [Str], shortcuts: [(Size, Size, Size)]) -> List<Bool> {
   levels = Levels.new([2.0])
   mesh =
     Mesh.new(rows[0].size, rows.size, levels, (x, y) => rows[y][x].to_digit(10).map(n => F64(n)))
-  close_calls: CloseCalls = match axes {
-    none => :ignore
-    some((x, y)) => :check(Chart.of(x, y, mesh.crossings) else panic("there's room"))
-  }
-
-  var obstacles = Obstacles.new(Paths.new(mesh, levels).lines, mesh.rim, close_calls)
+  var obstacles = Obstacles.new(Paths.new(mesh, levels).lines, mesh.rim)
   shortcuts.map(((line, from, to)) => {
-    obstacles.try_shortcut(obstacles.stretch(line, from, to)) is :taken
+    obstacles.try_shortcut(obstacles.stretch(line, from, to), (_, _) => none) is :taken
   })
 }
 
@@ -37,13 +31,4 @@ test "a shortcut may not pass over an islet or a gap, even once the stretch has 
 test "a stretch that has been thinned can be thinned again" {
   rows: [Str; 5] = ["00000", "40004", "40004", "40004", "44444"]
   expect taken(rows, [(0, 0, 4), (0, 4, 9), (0, 0, 10)]) == [true, true, true]
-}
-
-// The other line has a point at (2, 1.6), which only rounding keeps off the shortcut.
-test "a shortcut that's barely clear on the grid is blocked if it isn't clear on the map" {
-  rows: [Str; 3] = ["0111", "0650", "1306"]
-  east = Axis.of(5e5, 0.02, 4) else panic("the axis was refused")
-  north = Axis.of(9e6, -0.02, 3) else panic("the axis was refused")
-  expect taken(rows, [(0, 0, 5)]) == [true]
-  expect taken(rows, [(0, 0, 5)], (east, north)) == [false]
 }

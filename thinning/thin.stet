@@ -1,84 +1,90 @@
 // Thins lines to a map's scale.
 //
 // This is Douglas and Peucker's method, except that a stretch is also split if something is in the
-// way of its shortcut. Shortcuts are taken one at a time, and the map is valid after each.
+// way of its shortcut. Shortcuts are taken one at a time, and no lines meet after any.
 
-import ../placing/chart { Chart }
 import ../tracing/mesh { Mesh }
 import ../tracing/paths { Paths }
 import ../tracing/shapes { Line, Point }
 import ./exact { Reach }
 import ./laws { Pairing, follows, follows_up_to, is_shortcut }
 import ./loops
-import ./obstacles { CloseCalls, Obstacles }
+import ./obstacles { Obstacles, Stretch }
 
-// Returns what's left of each path's line. A loop that's too small has no points.
-pub fn lines(mesh: Mesh, paths: Paths, tolerance: F64, least_area: F64) -> List<Line> {
-  claim Pairing { whole: paths.lines, thinned: result }.is_valid(tolerance, least_area)
-
-  thin_all(mesh, paths, tolerance, least_area, :ignore).0
-}
-
-// Returns the same lines, and adjusts a chart so that they stay apart on its map. Where it can't,
-// the lines do without the shortcuts that aren't clear there.
-pub fn lines_for_map(
+// Returns what's left of each path's line. A loop that's too small has no points. `veto` can block
+// a shortcut that's otherwise clear, as in `Obstacles.try_shortcut`.
+pub fn lines(
   mesh: Mesh,
   paths: Paths,
   tolerance: F64,
   least_area: F64,
-  edit map: Chart,
+  veto: fn(Obstacles, Stretch) -> Size? = no_veto,
 ) -> List<Line> {
   claim Pairing { whole: paths.lines, thinned: result }.is_valid(tolerance, least_area)
-  claim identical(map.placement(), (old map).placement())
 
-  (thinned, noted) = thin_all(mesh, paths, tolerance, least_area, :note)
-  var obstacles = noted else return thinned
-  if map.settle(obstacles.final_turns(), mesh.crossings) { return thinned }
+  var thinned = without_small_loops(mesh, paths, least_area)
+  if tolerance == 0.0 { return thinned }
 
-  // Thinning again checks each shortcut as it's taken. This lets it take those that have room.
-  _ = map.settle(obstacles.all_turns(), mesh.crossings)
-  thin_all(mesh, paths, tolerance, least_area, :check(map)).0
+  var obstacles = Obstacles.new(thinned, mesh.rim)
+  drop_points(edit thinned, paths.lines, tolerance, edit obstacles, veto)
+  thinned
 }
 
-// Returns the lines, and what was in their way, unless the tolerance is 0.
-fn thin_all(
-  mesh: Mesh,
-  paths: Paths,
-  tolerance: F64,
-  least_area: F64,
-  close_calls: CloseCalls,
-) -> (List<Line>, Obstacles?) {
-  claim Pairing { whole: paths.lines, thinned: result.0 }.is_valid(tolerance, least_area)
+pub fn no_veto(_obstacles: Obstacles, _stretch: Stretch) -> Size? { none }
+
+// Returns each path's line, with no points if it's a loop that's too small.
+pub fn without_small_loops(mesh: Mesh, paths: Paths, least_area: F64) -> List<Line> {
+  claim every tolerance: F64 {
+    Pairing { whole: paths.lines, thinned: result }.is_valid(tolerance, least_area)
+  }
 
   is_small = loops.find_small(mesh, paths, least_area)
-  var thinned = List.filled_by(paths.lines.size, i => {
+  List.filled_by(paths.lines.size, i => {
     if is_small[i] { Line { level: paths.lines[i].level, points: [] } } else { paths.lines[i] }
   })
+}
 
-  if tolerance == 0.0 { return (thinned, none) }
+// Thins the lines that `without_small_loops` has left of `whole`. The obstacles have to be theirs.
+pub fn drop_points(
+  edit thinned: List<Line>,
+  whole: [Line],
+  tolerance: F64,
+  edit obstacles: Obstacles,
+  veto: fn(Obstacles, Stretch) -> Size?,
+) {
+  proved require tolerance != 0.0
 
-  var obstacles = Obstacles.new(thinned, mesh.rim, close_calls)
-  for index, line in paths.lines {
-    if not is_small[index] {
-      thinned[index].points = thin(line, index, tolerance, edit obstacles)
+  claim every least_area: F64 {
+    if Pairing { whole, thinned: old thinned }.is_valid(tolerance, least_area) {
+      Pairing { whole, thinned }.is_valid(tolerance, least_area)
     }
   }
 
-  for index, is_straight in straighten(paths.lines, thinned, tolerance, edit obstacles) {
+  for index, line in whole {
+    if not thinned[index].points.is_empty() {
+      thinned[index].points = thin(line, index, tolerance, edit obstacles, veto)
+    }
+  }
+
+  for index, is_straight in straighten(whole, thinned, tolerance, edit obstacles, veto) {
     if not is_straight { continue }
-    points = paths.lines[index].points
+    points = whole[index].points
     last = points.size - 1
     thinned[index].points = [points[0], points[last]]
     prove follows_up_to(thinned[index].points, [0, last], points, last, tolerance)
   }
-
-  (thinned, obstacles)
 }
 
 // A point that will be kept, and how many splits made the stretch that ends there.
 data Stop { at: Size, depth: Int = 0 }
 
-fn thin(line: Line, index: Size, tolerance: F64, edit obstacles: Obstacles) -> List<Point> {
+fn thin(
+  line: Line,
+  index: Size,
+  tolerance: F64,
+  edit obstacles: Obstacles,
+  veto: fn(Obstacles, Stretch) -> Size?,
+) -> List<Point> {
   claim follows(result, line.points, tolerance)
 
   points = line.points
@@ -92,7 +98,7 @@ fn thin(line: Line, index: Size, tolerance: F64, edit obstacles: Obstacles) -> L
     reach = Reach.of(points[from + 1..to], points[from], points[to])
     if to == from + 1
         or (reach.is_within(tolerance)
-          and obstacles.try_shortcut(obstacles.stretch(index, from, to)) is :taken) {
+          and obstacles.try_shortcut(obstacles.stretch(index, from, to), veto) is :taken) {
       prove is_shortcut(points, from, to, tolerance)
       kept.push(points[to])
       spec indexes = indexes + [to]
@@ -140,6 +146,7 @@ fn straighten(
   thinned: [Line],
   tolerance: F64,
   edit obstacles: Obstacles,
+  veto: fn(Obstacles, Stretch) -> Size?,
 ) -> List<Bool> {
   claim result.size == whole.size
   claim every i, line in whole {
@@ -161,9 +168,13 @@ fn straighten(
     if not is_nearly_straight(whole[index].points, tolerance) { continue }
 
     stretch = obstacles.stretch(index, 0, last)
-    if obstacles.try_shortcut(stretch) is :blocked(posts) {
+    if obstacles.try_shortcut(stretch, veto) is :blocked(blocker) {
       is_waiting[index] = true
-      for post in posts { waiting_for.get_or_insert(post, []).push(candidate) }
+      match blocker {
+        :post(post) => waiting_for.get_or_insert(post, []).push(candidate)
+        :pair(pair) => for post in pair { waiting_for.get_or_insert(post, []).push(candidate) }
+      }
+
       continue
     }
 
