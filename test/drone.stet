@@ -6,6 +6,7 @@ import random
 import ./audit/survey { Mismatch, Survey }
 import ./audit/terrains { rugged_ground }
 import ./audit/thinned { audit_clear }
+import ./support/geometry { rings_of }
 
 const origin = Point { x: 833_000.1, y: 9_999_000.3 }
 const placement = Placement { origin, step_x: 0.02, step_y: -0.02 }
@@ -23,10 +24,8 @@ fn place(survey: Survey, thinning: Thinning) -> Contours {
   })
 }
 
-fn rings_of(traced: Contours) -> List<List<Point>> {
-  traced.bands.flat_map(
-    band => band.polygons.flat_map(polygon => [polygon.outline] + polygon.holes)
-  )
+fn all_rings(traced: Contours) -> List<List<Point>> {
+  traced.bands.flat_map(band => band.polygons.flat_map(rings_of))
 }
 
 fn check_points(paths: [List<Point>], originals: [List<Point>]) {
@@ -47,9 +46,9 @@ fn enlarged(points: [Point]) -> List<Point> {
 fn check_result(survey: Survey, thinning: Thinning) {
   (placed, plain) = (place(survey, thinning), survey.thinned(thinning))
   check_points(placed.lines.map(line => line.points), plain.lines.map(line => line.points))
-  check_points(rings_of(placed), rings_of(plain))
+  check_points(all_rings(placed), all_rings(plain))
 
-  rim = rings_of(place(Survey { ..survey, levels: [] }, thinning))
+  rim = all_rings(place(Survey { ..survey, levels: [] }, thinning))
   audit_clear(
     placed.lines.map(line => Line { level: line.level, points: enlarged(line.points) }),
     rim.map(ring => enlarged(ring)),

@@ -1,10 +1,11 @@
 // Traces grids of a million samples, and checks the whole of each result.
 
-import contours { Contours, Point }
+import contours { Contours }
 import ./audit/bands { audit_bands }
 import ./audit/lines { audit_lines }
 import ./audit/survey { Mismatch, Survey }
 import ./audit/terrains { Terrain }
+import ./support/geometry { boundary, double_area, unit }
 
 const side = 1001
 const cells = (side - 1) * (side - 1)
@@ -13,23 +14,9 @@ fn ensure(holds: Bool, message: Str) {
   if not holds { fail Mismatch { message } }
 }
 
-fn ring_area(ring: [Point]) -> F64 {
-  var area = 0.0
-  for i in 1..ring.size {
-    area += (ring[i - 1].x - ring[i].x) * (ring[i - 1].y + ring[i].y) / 2.0
-  }
-
-  area
-}
-
 fn ensure_area(traced: Contours, expected: Int) {
-  area = traced.bands.sum(band => {
-    band.polygons.sum(
-      polygon => ring_area(polygon.outline) + polygon.holes.sum(hole => ring_area(hole))
-    )
-  })
-
-  ensure(area.is_near(F64(expected), 1e-3), "the bands cover {area} cells, and not {expected}")
+  covered = traced.bands.sum(band => double_area(band.polygons.flat_map(boundary)))
+  ensure(covered == i128(expected) * 2 * unit * unit, "the bands don't cover {expected} cells")
 }
 
 fn most_holes(traced: Contours) -> Int? {

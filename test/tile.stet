@@ -1,9 +1,10 @@
 // Thins a whole elevation tile, and checks the result, how many points it has, and the time.
 
-import contours { Contours, Point, Thinning }
-import ./audit/survey { Exact, Mismatch, Survey, unit }
+import contours { Contours, Thinning }
+import ./audit/survey { Mismatch, Survey }
 import ./audit/terrains { rugged_ground }
 import ./audit/thinned { audit_apart, audit_course, textbook_count }
+import ./support/geometry { double_area, segments_of, unit }
 
 const thinning = Thinning { tolerance: 0.5, least_area: 1.0 }
 
@@ -14,20 +15,11 @@ fn ensure(holds: Bool, message: Str) {
   if not holds { fail Mismatch { message } }
 }
 
-fn double_area(ring: [Point]) -> i128 {
-  var area: i128 = 0
-  for i in 1..ring.size {
-    (from, to) = (Exact.of(ring[i - 1]), Exact.of(ring[i]))
-    area += i128(from.x - to.x) * (from.y + to.y)
-  }
-
-  area
-}
-
 // A ring that had been turned inside out would change this.
 fn double_area_covered(traced: Contours) -> i128 {
   traced.bands.sum(band => band.polygons.sum(polygon => {
-    double_area(polygon.outline).abs() - polygon.holes.sum(hole => double_area(hole).abs())
+    double_area(segments_of(polygon.outline)).abs()
+      - polygon.holes.sum(hole => double_area(segments_of(hole)).abs())
   }))
 }
 
@@ -36,7 +28,7 @@ fn check_result(survey: Survey) {
 
   // A loop of less than a cell can't surround a gap.
   remaining = whole.lines.filter(line => {
-    not line.is_closed() or double_area(line.points).abs() >= 2 * unit * unit
+    not line.is_closed() or double_area(segments_of(line.points)).abs() >= 2 * unit * unit
   })
 
   ensure(traced.lines.size == remaining.size, "the wrong loops were left out")

@@ -1,7 +1,9 @@
 // Checks the rules about bands on generated grids, and on every small one.
 
 import contours { Band, Contours, Point, Polygon }
-import ./geometry { Exact, Segment, are_disjoint, double_area, segments_of, unit, winding }
+import /test/support/geometry {
+  Exact, Segment, are_disjoint, boundary, double_area, rings_of, segments_of, unit, winding,
+}
 import ./grids { Grid, Recipe }
 import ./line_rules { expect_line_rules }
 
@@ -17,12 +19,6 @@ fn expect_band_rules(grid: Grid, levels: [F64]) {
   }
 
   expect_tiling(grid, traced.bands.flat_map(band => band.polygons.map(boundary)))
-}
-
-pub fn rings_of(polygon: Polygon) -> List<List<Point>> { [polygon.outline] + polygon.holes }
-
-pub fn boundary(polygon: Polygon) -> List<Segment> {
-  rings_of(polygon).flat_map(ring => segments_of(ring))
 }
 
 // Each ring is closed, simple and wound the right way, and together they leave the inside

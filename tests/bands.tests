@@ -1,10 +1,6 @@
-import contours { Band }
-import ./grids { Grid, path_text }
-import ./thinning { areas }
-
-pub fn hole_counts(bands: [Band]) -> List<List<Int>> {
-  bands.map(band => band.polygons.map(polygon => polygon.holes.size))
-}
+import contours
+import ./grids { Grid }
+import ./helpers/results { areas, hole_counts, path_text }
 
 test "a hill is a hole in the band below it" {
   [low, high] = Grid.of(["000", "040", "000"]).trace([2.0]).bands else panic("expected two bands")

@@ -66,8 +66,6 @@ pub fn placement_of(origin: (F64, F64), step: (F64, F64)) -> Placement {
   Placement { origin: Point { x: origin.0, y: origin.1 }, step_x: step.0, step_y: step.1 }
 }
 
-pub fn path_text(points: [Point]) -> Text { points.map(point => "{point.x},{point.y}").join(" ") }
-
 // With `digits`, many samples and saddles are exactly on a level. With `extremes`, differences
 // overflow, and crossings are too close to tell apart.
 pub type Values = digits | fractions | extremes

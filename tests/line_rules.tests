@@ -2,7 +2,7 @@
 
 import contours { Line, Point }
 import ../test/audit/textbook { textbook_case }
-import ./geometry { Exact, are_disjoint, segments_of, unit }
+import /test/support/geometry { Exact, are_disjoint, segments_of, unit }
 import ./grids { Grid, Recipe }
 
 pub fn expect_line_rules(grid: Grid, lines: [Line]) {

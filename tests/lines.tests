@@ -1,5 +1,6 @@
 import contours
-import ./grids { Grid, path_text }
+import ./grids { Grid }
+import ./helpers/results { path_text }
 
 fn paths(rows: [Str], levels: [F64]) -> List<Text> {
   Grid.of(rows).lines(levels).map(line => path_text(line.points))

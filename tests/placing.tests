@@ -1,29 +1,14 @@
 // Examples of results in map coordinates.
 
-import contours { Contours, Point, Thinning }
-import ./bands { hole_counts }
-import ./grids { Grid, path_text, placement_of }
+import contours { Point, Thinning }
+import ./grids { Grid, placement_of }
+import ./helpers/results { area, areas, hole_counts, path_text }
+import ./placing_rules { Scale }
 
 const peak = Grid { width: 3, height: 3, samples: [0.0, 0.0, 0.0, 0.0, 40.0, 0.0, 0.0, 0.0, 0.0] }
 const slope = Grid.of(["04", "04"])
 const slope_with_gap = Grid.of(["04.", "044"])
 const shore = Grid.of(["00000", "44244"])
-
-// This is negative if the ring runs clockwise.
-fn area(ring: [Point]) -> F64 {
-  var sum = 0.0
-  for i in 1..ring.size {
-    sum += (ring[i - 1].x - ring[i].x) * ((ring[i - 1].y - ring[0].y) + (ring[i].y - ring[0].y))
-  }
-
-  sum / 2.0
-}
-
-fn areas(traced: Contours) -> List<F64> {
-  traced.bands.map(band => {
-    band.polygons.sum(polygon => area(polygon.outline) + polygon.holes.sum(hole => area(hole)))
-  })
-}
 
 test "a peak's loop runs counterclockwise, whichever way the rows go" {
   (step_y, expected) = each(
@@ -144,8 +129,10 @@ test "the grid's own placement changes nothing" {
 }
 
 test "a peak that's exactly on a level keeps its tiny loop in a drone survey" {
-  traced = peak.placed([40.0], placement_of((833_000.0, 9_999_000.0), (0.02, each(0.02, -0.02))))
-  expect area(traced.lines[0].points) > 0.0 and area(traced.bands[0].polygons[0].holes[0]) < 0.0
+  placement = placement_of((833_000.0, 9_999_000.0), (0.02, each(0.02, -0.02)))
+  (traced, scale) = (peak.placed([40.0], placement), Scale.of(peak, placement))
+  expect area(scale.path(traced.lines[0].points)) > 0.0
+  expect area(scale.path(traced.bands[0].polygons[0].holes[0])) < 0.0
 }
 
 test "a peak's tiny loop goes from a map only if the least area is over 2^-55" {

@@ -1,9 +1,11 @@
 // Checks the rules on a map, in exact arithmetic on the F64s that the caller gets.
 
 import contours { Contours, Placement, Point, Polygon, Thinning }
-import ./band_rules { boundary, expect_valid, rings_of }
-import ./bands { hole_counts }
-import ./geometry { Exact, are_disjoint, double_area, segments_of, winding }
+import ./band_rules { expect_valid }
+import ./helpers/results { hole_counts }
+import /test/support/geometry {
+  Exact, are_disjoint, boundary, double_area, rings_of, segments_of, winding,
+}
 import ./grids { Grid, Recipe, placement_of }
 import ./thinning_rules { Choice, is_clear_of_rim }
 
@@ -57,17 +59,17 @@ pub fn expect_same_points(placed: Contours, plain: Contours, placement: Placemen
   expect Set.of(places.values()).size == places.size
 }
 
-// Powers of two that bring a map's coordinates into the range of ./geometry, and lose nothing.
-data Scale { x: Int, y: Int }
+// Powers of two that bring a map's coordinates into the range of `Exact`, and lose nothing.
+pub data Scale { x: Int, y: Int }
 
-fn Scale.of(grid: Grid, placement: Placement) -> Scale {
+pub fn Scale.of(grid: Grid, placement: Placement) -> Scale {
   Placement { origin, step_x, step_y } = placement
   x = max(origin.x.abs(), (origin.x + F64(grid.width - 1) * step_x).abs())
   y = max(origin.y.abs(), (origin.y + F64(grid.height - 1) * step_y).abs())
   Scale { x: 25 - x.frexp().1, y: 25 - y.frexp().1 }
 }
 
-fn Scale.path(self, points: [Point]) -> List<Point> {
+pub fn Scale.path(self, points: [Point]) -> List<Point> {
   points.map(point => Point { x: point.x.ldexp(@x), y: point.y.ldexp(@y) })
 }
 

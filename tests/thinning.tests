@@ -1,16 +1,9 @@
 // Examples of thinning.
 
 import contours { Contours, Thinning }
-import ./bands { hole_counts }
-import ./geometry { Exact, are_disjoint, double_area, segments_of, unit, winding }
-import ./grids { Grid, path_text }
-
-pub fn areas(traced: Contours) -> List<F64> {
-  traced.bands.map(band => {
-    rings = band.polygons.flat_map(polygon => [polygon.outline] + polygon.holes)
-    F64(rings.sum(ring => double_area(segments_of(ring)))) / F64(2 * unit * unit)
-  })
-}
+import /test/support/geometry { Exact, are_disjoint, segments_of, winding }
+import ./grids { Grid }
+import ./helpers/results { areas, hole_counts, path_text }
 
 fn peak(thinning: Thinning) -> Contours {
   contours.trace_thinned(3, 3, [10.0, 20.0, 40.0], thinning, (x, y) => {

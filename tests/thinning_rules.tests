@@ -2,8 +2,10 @@
 
 import contours { Band, Line, Point, Polygon, Thinning }
 import ../test/audit/thinned { audit_course, distance }
-import ./band_rules { boundary, expect_shared_boundaries, expect_tiling, expect_valid, rings_of }
-import ./geometry { Exact, Segment, double_area, segments_of, unit, winding }
+import ./band_rules { expect_shared_boundaries, expect_tiling, expect_valid }
+import /test/support/geometry {
+  Exact, Segment, boundary, double_area, rings_of, segments_of, unit, winding,
+}
 import ./grids { Grid, Recipe }
 import ./line_rules { expect_line_rules }
 

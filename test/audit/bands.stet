@@ -1,18 +1,8 @@
 // Audits a result's bands against rules 4 to 6 and 9 of NOTES.md, given that its lines are right.
 
-import contours { Contours, Line, Point, Polygon }
-import ./survey { Exact, GridEdge, Mismatch, Survey, unit }
-
-data Segment { from: Exact, to: Exact }
-
-fn segments_of(points: [Point]) -> List<Segment> {
-  exact = points.map(point => Exact.of(point))
-  List.filled_by(exact.size - 1, i => Segment { from: exact[i], to: exact[i + 1] })
-}
-
-fn rings_of(polygon: Polygon) -> List<List<Segment>> {
-  [segments_of(polygon.outline)] + polygon.holes.map(hole => segments_of(hole))
-}
+import contours { Contours, Line }
+import ../support/geometry { Exact, Segment, double_area, rings_of, segments_of, unit }
+import ./survey { GridEdge, Mismatch, Survey }
 
 pub fn audit_bands(survey: Survey, traced: Contours) {
   if traced.bands.size != survey.levels.size + 1 { fail Mismatch { message: "a band is missing" } }
@@ -23,7 +13,7 @@ pub fn audit_bands(survey: Survey, traced: Contours) {
       fail Mismatch { message: "band {i} has the wrong levels" }
     }
 
-    polygons = band.polygons.map(polygon => rings_of(polygon))
+    polygons = band.polygons.map(polygon => rings_of(polygon).map(ring => segments_of(ring)))
     audit_boundary(polygons, boundary)
     for rings in polygons { audit_polygon(rings) }
     audit_nesting(polygons)
@@ -90,8 +80,7 @@ fn audit_polygon(rings: [List<Segment>]) {
     start = ring[0].from
     if ring[ring.size - 1].to != start { fail Mismatch { message: "the ring at {start} is open" } }
 
-    area =
-      ring.sum(segment => i128(segment.from.x - segment.to.x) * i128(segment.from.y + segment.to.y))
+    area = double_area(ring)
     if area == 0 or (area > 0) != (i == 0) {
       fail Mismatch { message: "the ring at {start} is wound the wrong way" }
     }

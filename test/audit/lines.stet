@@ -4,7 +4,8 @@
 // order of level. The tests in tests/ check with exact geometry that such segments never meet.
 
 import contours { Line }
-import ./survey { Exact, GridEdge, Mismatch, Survey, unit }
+import ../support/geometry { Exact, unit }
+import ./survey { GridEdge, Mismatch, Survey }
 import ./textbook { textbook_case }
 
 pub fn audit_lines(survey: Survey, lines: [Line]) {

@@ -2,7 +2,8 @@
 // whole results exactly, in about the time that it takes to read them, so they suit any size. They
 // share no code with the package.
 
-import contours { Contours, Point, Thinning }
+import contours { Contours, Thinning }
+import ../support/geometry { Exact, unit }
 
 pub data Mismatch { message: Text }
 
@@ -33,17 +34,6 @@ pub fn Survey.cell(self, x: Int, y: Int) -> [F64; 4]? {
 }
 
 pub fn Survey.band_of(self, value: F64) -> Size { @levels.partition_point(level => level <= value) }
-
-pub const unit = 1 << 28
-
-// A point in fixed point, with `unit` units to a cell.
-pub data Exact { x: Int, y: Int }
-
-pub fn Exact.of(point: Point) -> Exact {
-  (x, y) = (point.x * F64(unit), point.y * F64(unit))
-  if x != x.floor() or y != y.floor() { fail Mismatch { message: "{point} isn't a whole step" } }
-  Exact { x: x.to_int() else panic("x fits"), y: y.to_int() else panic("y fits") }
-}
 
 // The edge from the sample (x, y) to the one above it or to its right.
 pub data GridEdge { x: Int, y: Int, is_upright: Bool }

@@ -1,7 +1,8 @@
 // Audits thinned lines against the unthinned ones.
 
 import contours { Line, Point }
-import ./survey { Exact, Mismatch, Survey, unit }
+import ../support/geometry { Exact, Segment, rings_of, segments_of, unit }
+import ./survey { Mismatch, Survey }
 
 // A line has to keep its level, its ends and the order of its points, and stay near those that it
 // drops. The slack is for this audit's own rounding.
@@ -49,17 +50,18 @@ pub fn textbook_count(points: [Point], tolerance: F64) -> Int {
   count
 }
 
-data Segment { from: Exact, to: Exact, is_rim: Bool }
+// A segment of a line or of the rim.
+data Entry { segment: Segment, is_rim: Bool }
 
 pub fn audit_apart(survey: Survey, lines: [Line]) {
   known = Survey { ..survey, levels: [] }.trace().bands[0].polygons
-  audit_clear(lines, known.flat_map(polygon => [polygon.outline] + polygon.holes))
+  audit_clear(lines, known.flat_map(rings_of))
 }
 
 // No two segments may meet, unless one leads to the next, or a line ends on the rim from inside it.
 // Only those whose boxes share a square of some cells are compared.
 pub fn audit_clear(lines: [Line], rim: [List<Point>]) {
-  var squares = Map<(Int, Int), List<Segment>>(), ends = Set<Exact>()
+  var squares = Map<(Int, Int), List<Entry>>(), ends = Set<Exact>()
   for line in lines {
     file_segments(line.points, false, edit squares)
     if line.is_closed() { continue }
@@ -68,10 +70,10 @@ pub fn audit_clear(lines: [Line], rim: [List<Point>]) {
 
   for ring in rim { file_segments(ring, true, edit squares) }
 
-  for _, segments in squares {
-    for i, a in segments {
-      for b in segments[i + 1..] {
-        if not a.is_rim and a.meets(b) and not a.may_meet(b, ends) {
+  for _, entries in squares {
+    for i, a in entries {
+      for b in entries[i + 1..] {
+        if not a.is_rim and a.segment.meets(b.segment) and not may_meet(a.segment, b, ends) {
           fail Mismatch { message: "{a} meets {b}" }
         }
       }
@@ -79,40 +81,21 @@ pub fn audit_clear(lines: [Line], rim: [List<Point>]) {
   }
 }
 
-fn file_segments(points: [Point], is_rim: Bool, edit squares: Map<(Int, Int), List<Segment>>) {
+fn file_segments(points: [Point], is_rim: Bool, edit squares: Map<(Int, Int), List<Entry>>) {
   width = 4 * unit
-  for i in 1..points.size {
-    (from, to) = (Exact.of(points[i - 1]), Exact.of(points[i]))
+  for segment in segments_of(points) {
+    Segment { from, to } = segment
     for y in min(from.y, to.y) / width..=max(from.y, to.y) / width {
       for x in min(from.x, to.x) / width..=max(from.x, to.x) / width {
-        squares.get_or_insert((x, y), []).push(Segment { from, to, is_rim })
+        squares.get_or_insert((x, y), []).push(Entry { segment, is_rim })
       }
     }
   }
 }
 
-fn Segment.may_meet(self, other: Segment, ends: Set<Exact>) -> Bool {
-  if not other.is_rim { return @leads_to(other) or other.leads_to(self) }
-  (ends.has(@from) and other.has(@from) and other.side_of(@to) > 0)
-    or (ends.has(@to) and other.has(@to) and other.side_of(@from) > 0)
-}
-
-fn Segment.side_of(self, point: Exact) -> i128 {
-  (i128(@to.x - @from.x) * (point.y - @from.y) - i128(@to.y - @from.y) * (point.x - @from.x)).sign()
-}
-
-fn Segment.has(self, point: Exact) -> Bool {
-  min(@from.x, @to.x) <= point.x <= max(@from.x, @to.x)
-    and min(@from.y, @to.y) <= point.y <= max(@from.y, @to.y)
-    and @side_of(point) == 0
-}
-
-fn Segment.meets(self, other: Segment) -> Bool {
-  crosses =
-    @side_of(other.from) * @side_of(other.to) < 0 and other.side_of(@from) * other.side_of(@to) < 0
-  crosses or @has(other.from) or @has(other.to) or other.has(@from) or other.has(@to)
-}
-
-fn Segment.leads_to(self, other: Segment) -> Bool {
-  @to == other.from and not @has(other.to) and not other.has(@from)
+fn may_meet(line: Segment, entry: Entry, ends: Set<Exact>) -> Bool {
+  other = entry.segment
+  if not entry.is_rim { return line.leads_to(other) or other.leads_to(line) }
+  (ends.has(line.from) and other.has(line.from) and other.side_of(line.to) > 0)
+    or (ends.has(line.to) and other.has(line.to) and other.side_of(line.from) > 0)
 }

@@ -1,6 +1,7 @@
-// Exact plane geometry for checking results, with no tolerances.
+// Exact plane geometry for checking results, with no tolerances. It shares no code with the
+// package.
 
-import contours { Point }
+import contours { Point, Polygon }
 
 // A point in fixed point, with this many units to a cell.
 pub data Exact { x: Int, y: Int }
@@ -22,6 +23,12 @@ pub fn segments_of(points: [Point]) -> List<Segment> {
     from: Exact.of(points[i]),
     to: Exact.of(points[i + 1]),
   })
+}
+
+pub fn rings_of(polygon: Polygon) -> List<List<Point>> { [polygon.outline] + polygon.holes }
+
+pub fn boundary(polygon: Polygon) -> List<Segment> {
+  rings_of(polygon).flat_map(ring => segments_of(ring))
 }
 
 // This is positive if the point is on the left, and 0 if it's in line.
@@ -49,7 +56,7 @@ pub fn Segment.meets(self, other: Segment) -> Bool {
 }
 
 // Whether the other segment carries on from this one, without going back over it.
-fn Segment.leads_to(self, other: Segment) -> Bool {
+pub fn Segment.leads_to(self, other: Segment) -> Bool {
   @to == other.from and not @has(other.to) and not other.has(@from)
 }
 
@@ -67,9 +74,10 @@ pub fn are_disjoint(segments: [Segment]) -> Bool {
   true
 }
 
-// This is twice the ring's area, and is negative if it runs clockwise.
-pub fn double_area(ring: [Segment]) -> i128 {
-  ring.sum(segment => segment.side_of(Exact { x: 0, y: 0 }))
+// This is twice the area of some rings, in square units. One that runs clockwise counts as
+// negative.
+pub fn double_area(rings: [Segment]) -> i128 {
+  rings.sum(segment => segment.side_of(Exact { x: 0, y: 0 }))
 }
 
 // Returns how many times some rings wind counterclockwise around a point. One that's on a ring
@@ -82,15 +90,4 @@ pub fn winding(rings: [Segment], point: Exact) -> Int {
   }
 
   turns
-}
-
-fn path(pairs: [(Int, Int)]) -> List<Segment> {
-  segments_of(pairs.map(((x, y)) => Point { x: F64(x), y: F64(y) }))
-}
-
-test "paths that cross, touch or turn back aren't disjoint" {
-  expect are_disjoint(path([(0, 0), (2, 0), (2, 2), (0, 0)]))
-  expect not are_disjoint(path([(0, 0), (2, 2)]) + path([(0, 2), (2, 0)]))
-  expect not are_disjoint(path([(0, 0), (2, 0)]) + path([(1, 1), (1, 0)]))
-  expect not are_disjoint(path([(0, 0), (2, 0), (1, 0)]))
 }
