@@ -18,12 +18,6 @@ fn ensure(holds: Bool, message: Str) {
   if not holds { fail Mismatch { message } }
 }
 
-fn place(survey: Survey, thinning: Thinning) -> Contours {
-  contours.trace_placed(survey.width, survey.height, survey.levels, placement, thinning, (x, y) => {
-    survey.at(x, y)
-  })
-}
-
 fn all_rings(traced: Contours) -> List<List<Point>> {
   traced.bands.flat_map(band => band.polygons.flat_map(rings_of))
 }
@@ -44,11 +38,12 @@ fn enlarged(points: [Point]) -> List<Point> {
 }
 
 fn check_result(survey: Survey, thinning: Thinning) {
-  (placed, plain) = (place(survey, thinning), survey.thinned(thinning))
+  Survey { grid, levels } = survey
+  (placed, plain) = (grid.placed(levels, placement, thinning), grid.thinned(levels, thinning))
   check_points(placed.lines.map(line => line.points), plain.lines.map(line => line.points))
   check_points(all_rings(placed), all_rings(plain))
 
-  rim = all_rings(place(Survey { ..survey, levels: [] }, thinning))
+  rim = all_rings(grid.placed([], placement, thinning))
   audit_clear(
     placed.lines.map(line => Line { level: line.level, points: enlarged(line.points) }),
     rim.map(ring => enlarged(ring)),
@@ -62,9 +57,10 @@ fn seconds<E>(work: fn() -> Contours fails E) -> F64 {
 }
 
 fn is_fast_enough(survey: Survey, thinning: Thinning) -> Bool {
+  Survey { grid, levels } = survey
   for _ in 0..tries {
-    plain = seconds(() => survey.thinned(thinning))
-    placed = seconds(() => place(survey, thinning))
+    plain = seconds(() => grid.thinned(levels, thinning))
+    placed = seconds(() => grid.placed(levels, placement, thinning))
     Console.print("{plain.to_fixed(2)} s on the grid, {placed.to_fixed(2)} s on the map")
     if placed <= 10.0 * plain { return true }
   }
@@ -83,9 +79,9 @@ fn speckled(side: Size) -> Survey {
 
 fn main() {
   // Many samples are on a level. In half the rows, a marker for no data is left in, as a cliff.
-  ground = rugged_ground(1201)
-  survey = Survey.of(ground.width, ground.height, ground.levels, (x, y) => {
-    if 2 * y < ground.height { ground.at(x, y) } else { ground.at(x, y) else -3.4e38 }
+  Survey { grid, levels } = rugged_ground(1201)
+  survey = Survey.of(grid.width, grid.height, levels, (x, y) => {
+    if 2 * y < grid.height { grid.at(x, y) } else { grid.at(x, y) else -3.4e38 }
   })
 
   for thinning in [Thinning {}, Thinning { tolerance: 2.0 }] {

@@ -3,9 +3,10 @@
 import contours { Contours }
 import ./audit/bands { audit_bands }
 import ./audit/lines { audit_lines }
-import ./audit/survey { Mismatch, Survey }
+import ./audit/survey { Mismatch }
 import ./audit/terrains { Terrain }
 import ./support/geometry { boundary, double_area, unit }
+import ./support/grid { Grid }
 
 const side = 1001
 const cells = (side - 1) * (side - 1)
@@ -24,27 +25,27 @@ fn most_holes(traced: Contours) -> Int? {
 }
 
 // `lines` has to agree with `trace`, and each has to ask for every sample once, in order.
-fn trace_both_ways(survey: Survey) -> Contours {
+fn trace_both_ways(grid: Grid, levels: [F64]) -> Contours {
   var asked = 0
-  (width, height, levels) = (survey.width, survey.height, survey.levels)
-  traced = contours.trace(width, height, levels, (x, y) => next_sample(survey, edit asked, x, y))
+  (width, height) = (grid.width, grid.height)
+  traced = contours.trace(width, height, levels, (x, y) => next_sample(grid, edit asked, x, y))
   ensure(replace(edit asked, 0) == width * height, "trace left out a sample")
-  lines = contours.lines(width, height, levels, (x, y) => next_sample(survey, edit asked, x, y))
+  lines = contours.lines(width, height, levels, (x, y) => next_sample(grid, edit asked, x, y))
   ensure(asked == width * height, "lines left out a sample")
   ensure(lines == traced.lines, "the two calls have different lines")
   traced
 }
 
-fn next_sample(survey: Survey, edit asked: Int, x: Int, y: Int) -> F64? {
-  ensure((x, y) == (asked % survey.width, asked / survey.width), "a sample is out of turn")
+fn next_sample(grid: Grid, edit asked: Int, x: Int, y: Int) -> F64? {
+  ensure((x, y) == (asked % grid.width, asked / grid.width), "a sample is out of turn")
   asked += 1
-  survey.at(x, y)
+  grid.at(x, y)
 }
 
 fn check(terrain: Terrain) {
   Console.print(terrain.name)
   survey = terrain.survey(side)
-  traced = trace_both_ways(survey)
+  traced = trace_both_ways(survey.grid, survey.levels)
   audit_lines(survey, traced.lines)
   audit_bands(survey, traced)
 

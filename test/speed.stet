@@ -32,14 +32,15 @@ fn seconds_to_sort_each() -> F64 {
 
 // Returns the time for each sample, level and point of a band.
 fn seconds_to_trace_each(survey: Survey, repeats: Int) -> F64 {
+  Survey { grid, levels } = survey
   var items = 0
   total = seconds(
     () => for _ in 0..repeats {
-      polygons = survey.trace().bands.flat_map(band => band.polygons.map(polygon => {
+      polygons = grid.trace(levels).bands.flat_map(band => band.polygons.map(polygon => {
         polygon.outline.size + polygon.holes.sum(hole => hole.size)
       }))
 
-      items += survey.samples.size + survey.levels.size + polygons.sum()
+      items += grid.samples.size + levels.size + polygons.sum()
     }
   )
 
@@ -61,9 +62,10 @@ fn is_fast_enough(terrain: Terrain) -> Bool {
 
 // Returns the time for each sample, level and unthinned point.
 fn seconds_to_thin_each(survey: Survey, thinning: Thinning, repeats: Int) -> F64 {
-  points = survey.trace().lines.sum(line => line.points.size)
-  total = seconds(() => for _ in 0..repeats { _ = survey.thinned(thinning) })
-  total / F64(repeats * (survey.samples.size + survey.levels.size + points))
+  Survey { grid, levels } = survey
+  points = grid.trace(levels).lines.sum(line => line.points.size)
+  total = seconds(() => for _ in 0..repeats { _ = grid.thinned(levels, thinning) })
+  total / F64(repeats * (grid.samples.size + levels.size + points))
 }
 
 // With the small tolerance, distances decide what's kept, and with the large one, obstacles do.

@@ -5,6 +5,7 @@ import ./audit/survey { Mismatch, Survey }
 import ./audit/terrains { rugged_ground }
 import ./audit/thinned { audit_apart, audit_course, textbook_count }
 import ./support/geometry { double_area, segments_of, unit }
+import ./support/grid { Grid }
 
 const thinning = Thinning { tolerance: 0.5, least_area: 1.0 }
 
@@ -23,8 +24,8 @@ fn double_area_covered(traced: Contours) -> i128 {
   }))
 }
 
-fn check_result(survey: Survey) {
-  (whole, traced) = (survey.trace(), survey.thinned(thinning))
+fn check_result(grid: Grid, levels: [F64]) {
+  (whole, traced) = (grid.trace(levels), grid.thinned(levels, thinning))
 
   // A loop of less than a cell can't surround a gap.
   remaining = whole.lines.filter(line => {
@@ -33,7 +34,7 @@ fn check_result(survey: Survey) {
 
   ensure(traced.lines.size == remaining.size, "the wrong loops were left out")
   for i, line in remaining { audit_course(line, traced.lines[i], thinning.tolerance) }
-  audit_apart(survey, traced.lines)
+  audit_apart(grid, traced.lines)
   ensure(double_area_covered(traced) == double_area_covered(whole), "the bands' area has changed")
 
   before = whole.lines.sum(line => line.points.size)
@@ -49,9 +50,10 @@ fn seconds<E>(work: fn() -> Contours fails E) -> F64 {
   (Clock.monotonic() - start).float_seconds()
 }
 
-fn is_fast_enough(survey: Survey) -> Bool {
+fn is_fast_enough(grid: Grid, levels: [F64]) -> Bool {
   for _ in 0..tries {
-    (whole, thinned) = (seconds(() => survey.trace()), seconds(() => survey.thinned(thinning)))
+    (whole, thinned) =
+      (seconds(() => grid.trace(levels)), seconds(() => grid.thinned(levels, thinning)))
     Console.print("{whole.to_fixed(2)} s unthinned, {thinned.to_fixed(2)} s thinned")
     if thinned <= 10.0 * whole { return true }
   }
@@ -60,7 +62,7 @@ fn is_fast_enough(survey: Survey) -> Bool {
 }
 
 fn main() {
-  survey = rugged_ground(3601)
-  check_result(survey)
-  ensure(is_fast_enough(survey), "thinning is too slow")
+  Survey { grid, levels } = rugged_ground(3601)
+  check_result(grid, levels)
+  ensure(is_fast_enough(grid, levels), "thinning is too slow")
 }

@@ -2,31 +2,28 @@
 // refuse results that have been damaged.
 
 import contours { Line, Point, Polygon, Thinning }
-import ../test/audit/bands { audit_bands }
-import ../test/audit/lines { audit_lines }
-import ../test/audit/survey { Mismatch, Survey }
-import ../test/audit/thinned { audit_apart, audit_course }
-import ./grids { Grid, Recipe }
-
-fn survey_of(grid: Grid, levels: [F64]) -> Survey {
-  Survey.of(grid.width, grid.height, levels, (x, y) => grid.at(x, y))
-}
+import /test/audit/bands { audit_bands }
+import /test/audit/lines { audit_lines }
+import /test/audit/survey { Mismatch, Survey }
+import /test/audit/thinned { audit_apart, audit_course }
+import /test/support/grid { Grid }
+import ./helpers/recipes { Recipe }
 
 // The audits' arithmetic overflows on extreme values, as the textbook's does.
 test "generated grids pass the audits" (recipe: Recipe, has_ties: Bool) {
   (grid, levels) = Recipe { ..recipe, values: if has_ties { :digits } else { :fractions } }.make()
-  survey = survey_of(grid, levels)
-  traced = survey.trace()
+  survey = Survey { grid, levels }
+  traced = grid.trace(levels)
   expect audit_lines(survey, traced.lines) succeeds
   expect audit_bands(survey, traced) succeeds
-  expect audit_apart(survey, survey.thinned(Thinning { tolerance: 2.0 }).lines) succeeds
+  expect audit_apart(grid, grid.thinned(levels, Thinning { tolerance: 2.0 }).lines) succeeds
 }
 
 type LineDamage = lost | repeated | reversed | cut_in_two | moved | on_a_sample | out_of_order
 
 test "the audit refuses damaged lines" {
-  survey = survey_of(Grid.of(["000", "040", "000"]), [1.0, 2.0])
-  var lines = survey.trace().lines
+  survey = Survey { grid: Grid.of(["000", "040", "000"]), levels: [1.0, 2.0] }
+  var lines = survey.grid.trace(survey.levels).lines
   match each(LineDamage.all) {
     :lost => lines.truncate(1)
     :repeated => lines.push(lines[1])
@@ -47,8 +44,8 @@ test "the audit refuses damaged lines" {
 type BandDamage = lost | repeated | in_the_wrong_band | hole_as_outline | hole_in_the_wrong_polygon
 
 test "the audit refuses damaged bands" {
-  survey = survey_of(Grid.of(["000400", "040400", "000400"]), [2.0])
-  var traced = survey.trace()
+  survey = Survey { grid: Grid.of(["000400", "040400", "000400"]), levels: [2.0] }
+  var traced = survey.grid.trace(survey.levels)
   edit low = traced.bands[0].polygons
   expect low.map(polygon => polygon.holes.size) == [1, 0]
   match each(BandDamage.all) {
@@ -69,8 +66,8 @@ test "the audit refuses damaged bands" {
 }
 
 test "the audit refuses an outline that touches itself" {
-  survey = survey_of(Grid.of([".00000", "000000", "00.000", "000000", "000000"]), [])
-  var traced = survey.trace()
+  survey = Survey { grid: Grid.of([".00000", "000000", "00.000", "000000", "000000"]), levels: [] }
+  var traced = survey.grid.trace(survey.levels)
   edit polygon = traced.bands[0].polygons[0]
   hole = polygon.holes.remove(0)
   pinch = polygon.outline.find(hole[1]) else panic("the hole touches the outline")
@@ -79,14 +76,14 @@ test "the audit refuses an outline that touches itself" {
 }
 
 test "the audit refuses a thinned line that strays, or that meets the rim or another line" {
-  survey = survey_of(Grid.of(["040", "000"]), [2.0])
-  line = survey.trace().lines[0]
+  grid = Grid.of(["040", "000"])
+  line = grid.trace([2.0]).lines[0]
   ends = Line { ..line, points: [line.points[0], line.points[2]] }
   expect audit_course(line, ends, 0.5) succeeds
   expect audit_course(line, ends, 0.49) fails Mismatch { .. }
-  expect audit_apart(survey, [ends]) fails Mismatch { .. }
+  expect audit_apart(grid, [ends]) fails Mismatch { .. }
 
   y = each(0.25, 0.5)
   across = Line { level: 1.0, points: [Point { x: 0.0, y }, Point { x: 2.0, y }] }
-  expect audit_apart(survey, [line, across]) fails Mismatch { .. }
+  expect audit_apart(grid, [line, across]) fails Mismatch { .. }
 }

@@ -1,10 +1,11 @@
 // Checks the rules about bands on generated grids, and on every small one.
 
-import contours { Band, Contours, Point, Polygon }
+import contours { Band, Contours, Polygon }
 import /test/support/geometry {
   Exact, Segment, are_disjoint, boundary, double_area, rings_of, segments_of, unit, winding,
 }
-import ./grids { Grid, Recipe }
+import /test/support/grid { Grid }
+import ./helpers/recipes { Recipe }
 import ./line_rules { expect_line_rules }
 
 fn expect_band_rules(grid: Grid, levels: [F64]) {

@@ -1,5 +1,5 @@
 import contours
-import ./grids { Grid }
+import /test/support/grid { Grid }
 import ./helpers/results { areas, hole_counts, path_text }
 
 test "a hill is a hole in the band below it" {

@@ -2,7 +2,7 @@
 
 import contours { Line, Placement, PlacementProblem, Problem, Thinning, ThinningProblem }
 import sim
-import ./grids { placement_of }
+import /test/support/grid { placement_of }
 
 type Call = trace | lines | trace_thinned | lines_thinned | trace_placed | lines_placed
 

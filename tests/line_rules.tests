@@ -1,9 +1,10 @@
 // Checks the rules about lines on generated grids.
 
 import contours { Line, Point }
-import ../test/audit/textbook { textbook_case }
+import /test/audit/textbook { textbook_case }
 import /test/support/geometry { Exact, are_disjoint, segments_of, unit }
-import ./grids { Grid, Recipe }
+import /test/support/grid { Grid }
+import ./helpers/recipes { Recipe }
 
 pub fn expect_line_rules(grid: Grid, lines: [Line]) {
   expect are_disjoint(lines.flat_map(line => segments_of(line.points)))

@@ -1,5 +1,5 @@
 import contours
-import ./grids { Grid }
+import /test/support/grid { Grid }
 import ./helpers/results { path_text }
 
 fn paths(rows: [Str], levels: [F64]) -> List<Text> {

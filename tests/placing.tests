@@ -1,7 +1,7 @@
 // Examples of results in map coordinates.
 
 import contours { Point, Thinning }
-import ./grids { Grid, placement_of }
+import /test/support/grid { Grid, placement_of }
 import ./helpers/results { area, areas, hole_counts, path_text }
 import ./placing_rules { Scale }
 
@@ -51,14 +51,14 @@ test "a saddle on a north-up map is joined at its mean, and parted above it" {
 
   expect traced.bands.map(band => band.polygons.map(polygon => area(polygon.outline)))
     == [[4.0, 4.0], [22.0], [1.0, 1.0]]
-  expect saddle.placed_lines([2.0, 3.0], placement, Thinning {}) == traced.lines
+  expect saddle.placed_lines([2.0, 3.0], placement) == traced.lines
 }
 
 test "cells that touch only at a corner are separate polygons on a map" {
   (grid, placement) =
     (Grid.of(["00.", "000", ".00"]), placement_of((1000.0, 2000.0), (10.0, -10.0)))
   traced = grid.placed([], placement)
-  expect traced.lines.is_empty() and grid.placed_lines([], placement, Thinning {}).is_empty()
+  expect traced.lines.is_empty() and grid.placed_lines([], placement).is_empty()
 
   [band] = traced.bands else panic("expected one band")
   expect band.lower is none and band.upper is none and hole_counts([band]) == [[0, 0]]
@@ -101,14 +101,7 @@ test "the tolerance is in cells" {
   expect path_text(bent.lines[0].points) == "500120,3999995 500060,3999990 500000,3999995"
 
   (tolerance, expected) = each((0.3, straight.lines), (0.2, bent.lines))
-  expect expected == contours.lines_placed(
-    5,
-    2,
-    [1.0],
-    placement,
-    Thinning { tolerance },
-    (x, y) => shore.at(x, y),
-  )
+  expect expected == shore.placed_lines([1.0], placement, Thinning { tolerance })
 }
 
 test "the least area is in cells" {

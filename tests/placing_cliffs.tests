@@ -3,7 +3,7 @@
 
 import contours { Placement, Thinning }
 import random
-import ./grids { Grid, placement_of }
+import /test/support/grid { Grid, placement_of }
 import ./placing_rules {
   expect_moved, expect_same_parts, expect_same_points, expect_valid_map, strip,
 }

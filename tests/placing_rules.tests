@@ -1,12 +1,13 @@
 // Checks the rules on a map, in exact arithmetic on the F64s that the caller gets.
 
 import contours { Contours, Placement, Point, Polygon, Thinning }
-import ./band_rules { expect_valid }
-import ./helpers/results { hole_counts }
 import /test/support/geometry {
   Exact, are_disjoint, boundary, double_area, rings_of, segments_of, winding,
 }
-import ./grids { Grid, Recipe, placement_of }
+import /test/support/grid { Grid, placement_of }
+import ./band_rules { expect_valid }
+import ./helpers/recipes { Recipe }
+import ./helpers/results { hole_counts }
 import ./thinning_rules { Choice, is_clear_of_rim }
 
 data Setting { kind: Choice, flips_x: Bool, flips_y: Bool }

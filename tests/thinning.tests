@@ -2,7 +2,7 @@
 
 import contours { Contours, Thinning }
 import /test/support/geometry { Exact, are_disjoint, segments_of, winding }
-import ./grids { Grid }
+import /test/support/grid { Grid }
 import ./helpers/results { areas, hole_counts, path_text }
 
 fn peak(thinning: Thinning) -> Contours {

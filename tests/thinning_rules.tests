@@ -1,18 +1,18 @@
 // Checks the rules about thinning on generated grids, by brute force.
 
 import contours { Band, Line, Point, Polygon, Thinning }
-import ../test/audit/thinned { audit_course, distance }
-import ./band_rules { expect_shared_boundaries, expect_tiling, expect_valid }
+import /test/audit/thinned { audit_course, distance }
 import /test/support/geometry {
   Exact, Segment, boundary, double_area, rings_of, segments_of, unit, winding,
 }
-import ./grids { Grid, Recipe }
+import /test/support/grid { Grid }
+import ./band_rules { expect_shared_boundaries, expect_tiling, expect_valid }
+import ./helpers/recipes { Recipe }
 import ./line_rules { expect_line_rules }
 
 fn expect_thinning_rules(grid: Grid, levels: [F64], thinning: Thinning) {
   (whole, traced) = (grid.trace(levels), grid.thinned(levels, thinning))
-  expect traced.lines
-    == contours.lines_thinned(grid.width, grid.height, levels, thinning, (x, y) => grid.at(x, y))
+  expect traced.lines == grid.thinned_lines(levels, thinning)
 
   remaining = whole.lines.filter(line => not is_small(grid, line, thinning.least_area))
   expect traced.lines.size == remaining.size

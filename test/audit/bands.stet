@@ -35,12 +35,12 @@ fn boundaries(survey: Survey, lines: [Line]) -> List<List<Segment>> {
     }
   }
 
-  for y in 0..survey.height {
-    for x in 0..survey.width {
-      values = survey.cell(x, y) else continue
+  for y in 0..survey.grid.height {
+    for x in 0..survey.grid.width {
+      values = survey.grid.cell(x, y) else continue
       for side in 0..4 {
         edge = GridEdge.of_side(x, y, side)
-        if not survey.is_on_rim(edge) { continue }
+        if not edge.is_on_rim(survey.grid) { continue }
 
         var from = corner(x, y, side), band: Int = survey.band_of(values[side])
         ends =

@@ -10,7 +10,7 @@ import ./textbook { textbook_case }
 
 pub fn audit_lines(survey: Survey, lines: [Line]) {
   // For each edge, how far from its lower sample the last level crossed it.
-  var reached = List.filled(2 * survey.samples.size, 0), done = 0
+  var reached = List.filled(2 * survey.grid.samples.size, 0), done = 0
   for level in survey.levels {
     var unseen = textbook_segments(survey, level)
     while done < lines.size and lines[done].level == level {
@@ -32,13 +32,13 @@ fn audit_line(survey: Survey, line: Line, edit unseen: [Size?], edit reached: [I
   var previous: Size? = none
   for i, point in line.points {
     (edge, along) = GridEdge.under(Exact.of(point))
-    index = survey.index_of(edge)
+    index = edge.index_in(survey.grid)
     if previous is some(from) and unseen[from].take() != index {
       fail Mismatch { message: "the segment to {point} is wrong, or comes twice" }
     }
 
     previous = index
-    if not is_closed and (i == 0 or i == last) and not survey.is_on_rim(edge) {
+    if not is_closed and (i == 0 or i == last) and not edge.is_on_rim(survey.grid) {
       fail Mismatch { message: "a line ends at {point}, inside the data" }
     }
 
@@ -55,8 +55,8 @@ fn audit_line(survey: Survey, line: Line, edit unseen: [Size?], edit reached: [I
 // Returns how far a point is from its edge's lower sample. Rounding can move it by half a unit, and
 // keeping it apart by a unit for each level that crosses the edge.
 fn audit_position(survey: Survey, edge: GridEdge, along: Int, level: F64) -> Int {
-  other = survey.at(edge.x + Int(not edge.is_upright), edge.y + Int(edge.is_upright))
-  (some(a), some(b)) = (survey.at(edge.x, edge.y), other)
+  other = survey.grid.at(edge.x + Int(not edge.is_upright), edge.y + Int(edge.is_upright))
+  (some(a), some(b)) = (survey.grid.at(edge.x, edge.y), other)
     else fail Mismatch { message: "a line crosses {edge}, which has a missing sample" }
 
   (low, high, position) = if a < b { (a, b, along) } else { (b, a, unit - along) }
@@ -70,15 +70,15 @@ fn audit_position(survey: Survey, edge: GridEdge, along: Int, level: F64) -> Int
 
 // For each edge, returns the one that a level's contour goes to next.
 fn textbook_segments(survey: Survey, level: F64) -> List<Size?> {
-  var segments = List<Size?>.filled(2 * survey.samples.size, none)
-  for y in 0..survey.height {
-    for x in 0..survey.width {
-      [sw, se, ne, nw] = survey.cell(x, y) else continue
+  var segments = List<Size?>.filled(2 * survey.grid.samples.size, none)
+  for y in 0..survey.grid.height {
+    for x in 0..survey.grid.width {
+      [sw, se, ne, nw] = survey.grid.cell(x, y) else continue
       case = Int(sw >= level) + 2 * Int(se >= level) + 4 * Int(ne >= level) + 8 * Int(nw >= level)
       is_center_above = (sw + se + ne + nw) / 4.0 >= level
       for (from, to) in textbook_case(case, is_center_above) {
-        to_index = survey.index_of(GridEdge.of_side(x, y, Int(to)))
-        segments[survey.index_of(GridEdge.of_side(x, y, Int(from)))] = to_index
+        to_index = GridEdge.of_side(x, y, Int(to)).index_in(survey.grid)
+        segments[GridEdge.of_side(x, y, Int(from)).index_in(survey.grid)] = to_index
       }
     }
   }

@@ -2,35 +2,16 @@
 // whole results exactly, in about the time that it takes to read them, so they suit any size. They
 // share no code with the package.
 
-import contours { Contours, Thinning }
 import ../support/geometry { Exact, unit }
+import ../support/grid { Grid }
 
 pub data Mismatch { message: Text }
 
 // The levels rise, and have no repeats.
-pub data Survey { width: Size, height: Size, samples: List<F64?>, levels: List<F64> }
+pub data Survey { grid: Grid, levels: List<F64> }
 
 pub fn Survey.of(width: Size, height: Size, levels: [F64], sample: fn(Int, Int) -> F64?) -> Survey {
-  samples = List.filled_by(width * height, i => sample(i % width, i / width))
-  Survey { width, height, samples, levels }
-}
-
-pub fn Survey.trace(self) -> Contours {
-  contours.trace(@width, @height, @levels, (x, y) => @at(x, y))
-}
-
-pub fn Survey.thinned(self, thinning: Thinning) -> Contours {
-  contours.trace_thinned(@width, @height, @levels, thinning, (x, y) => @at(x, y))
-}
-
-// Everything outside the grid is missing.
-pub fn Survey.at(self, x: Int, y: Int) -> F64? {
-  if 0 <= x < @width and 0 <= y < @height { @samples[y * @width + x] } else { none }
-}
-
-// Returns a known cell's values, counterclockwise from its least corner.
-pub fn Survey.cell(self, x: Int, y: Int) -> [F64; 4]? {
-  [try @at(x, y), try @at(x + 1, y), try @at(x + 1, y + 1), try @at(x, y + 1)]
+  Survey { grid: Grid.filled_by(width, height, sample), levels }
 }
 
 pub fn Survey.band_of(self, value: F64) -> Size { @levels.partition_point(level => level <= value) }
@@ -53,12 +34,9 @@ pub fn GridEdge.under(point: Exact) -> (GridEdge, Int) {
   (GridEdge { x: point.x / unit, y: point.y / unit, is_upright: up > 0 }, across + up)
 }
 
-pub fn Survey.index_of(self, edge: GridEdge) -> Size {
-  2 * (edge.y * @width + edge.x) + Int(edge.is_upright)
-}
+pub fn GridEdge.index_in(self, grid: Grid) -> Size { 2 * (@y * grid.width + @x) + Int(@is_upright) }
 
-// Whether there's a known cell on one side of an edge, and not on the other.
-pub fn Survey.is_on_rim(self, edge: GridEdge) -> Bool {
-  other = @cell(edge.x - Int(edge.is_upright), edge.y - Int(not edge.is_upright))
-  (@cell(edge.x, edge.y) is none) != (other is none)
+// Whether there's a known cell on one side of the edge, and not on the other.
+pub fn GridEdge.is_on_rim(self, grid: Grid) -> Bool {
+  grid.has_cell(@x, @y) != grid.has_cell(@x - Int(@is_upright), @y - Int(not @is_upright))
 }

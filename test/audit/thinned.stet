@@ -2,7 +2,8 @@
 
 import contours { Line, Point }
 import ../support/geometry { Exact, Segment, rings_of, segments_of, unit }
-import ./survey { Mismatch, Survey }
+import ../support/grid { Grid }
+import ./survey { Mismatch }
 
 // A line has to keep its level, its ends and the order of its points, and stay near those that it
 // drops. The slack is for this audit's own rounding.
@@ -53,8 +54,8 @@ pub fn textbook_count(points: [Point], tolerance: F64) -> Int {
 // A segment of a line or of the rim.
 data Entry { segment: Segment, is_rim: Bool }
 
-pub fn audit_apart(survey: Survey, lines: [Line]) {
-  known = Survey { ..survey, levels: [] }.trace().bands[0].polygons
+pub fn audit_apart(grid: Grid, lines: [Line]) {
+  known = grid.trace([]).bands[0].polygons
   audit_clear(lines, known.flat_map(rings_of))
 }
 
