@@ -3,20 +3,15 @@
 
 import contours { Contours, Line, Placement, Point, Thinning }
 import random
-import ./audit/survey { Mismatch, Survey }
+import ./audit/survey { Survey }
 import ./audit/terrains { rugged_ground }
 import ./audit/thinned { audit_clear }
 import ./support/geometry { rings_of }
+import ./support/mismatch { ensure }
+import ./support/timing { ensure_fast, seconds }
 
 const origin = Point { x: 833_000.1, y: 9_999_000.3 }
 const placement = Placement { origin, step_x: 0.02, step_y: -0.02 }
-
-// A busy machine can spoil a measurement, but code that's too slow fails them all.
-const tries = 5
-
-fn ensure(holds: Bool, message: Str) {
-  if not holds { fail Mismatch { message } }
-}
 
 fn all_rings(traced: Contours) -> List<List<Point>> {
   traced.bands.flat_map(band => band.polygons.flat_map(rings_of))
@@ -50,22 +45,14 @@ fn check_result(survey: Survey, thinning: Thinning) {
   )
 }
 
-fn seconds<E>(work: fn() -> Contours fails E) -> F64 {
-  start = Clock.monotonic()
-  _ = work()
-  (Clock.monotonic() - start).float_seconds()
-}
-
-fn is_fast_enough(survey: Survey, thinning: Thinning) -> Bool {
+fn check_time(survey: Survey, thinning: Thinning) {
   Survey { grid, levels } = survey
-  for _ in 0..tries {
-    plain = seconds(() => grid.thinned(levels, thinning))
-    placed = seconds(() => grid.placed(levels, placement, thinning))
+  ensure_fast("placing", () => {
+    plain = seconds(() => { _ = grid.thinned(levels, thinning) })
+    placed = seconds(() => { _ = grid.placed(levels, placement, thinning) })
     Console.print("{plain.to_fixed(2)} s on the grid, {placed.to_fixed(2)} s on the map")
-    if placed <= 10.0 * plain { return true }
-  }
-
-  false
+    placed <= 10.0 * plain
+  })
 }
 
 // Noise, with a third of its samples left at a marker for no data. Thousands of its shortcuts only
@@ -86,7 +73,7 @@ fn main() {
 
   for thinning in [Thinning {}, Thinning { tolerance: 2.0 }] {
     check_result(survey, thinning)
-    ensure(is_fast_enough(survey, thinning), "placing is too slow")
+    check_time(survey, thinning)
   }
 
   check_result(speckled(401), Thinning { tolerance: 2.0 })

@@ -3,17 +3,13 @@
 import contours { Contours }
 import ./audit/bands { audit_bands }
 import ./audit/lines { audit_lines }
-import ./audit/survey { Mismatch }
 import ./audit/terrains { Terrain }
 import ./support/geometry { boundary, double_area, unit }
 import ./support/grid { Grid }
+import ./support/mismatch { ensure }
 
 const side = 1001
 const cells = (side - 1) * (side - 1)
-
-fn ensure(holds: Bool, message: Str) {
-  if not holds { fail Mismatch { message } }
-}
 
 fn ensure_area(traced: Contours, expected: Int) {
   covered = traced.bands.sum(band => double_area(band.polygons.flat_map(boundary)))

@@ -2,8 +2,7 @@
 // list that passes the limit is refused for that, and is never sorted.
 
 import contours { Problem }
-
-data Mismatch { message: Text }
+import ./support/mismatch { ensure }
 
 fn refusal(call: fn() fails Problem) -> Problem? {
   call() catch problem { return problem }
@@ -13,9 +12,8 @@ fn refusal(call: fn() fails Problem) -> Problem? {
 fn ensure_refused(levels: [F64], expected: Problem) {
   by_trace = refusal(() => { _ = contours.trace(2, 2, levels, (_, _) => 0.0) })
   by_lines = refusal(() => { _ = contours.lines(2, 2, levels, (_, _) => 0.0) })
-  if by_trace != expected or by_lines != expected {
-    fail Mismatch { message: "with {levels.size} levels, both calls should say that {expected}" }
-  }
+  message = "with {levels.size} levels, both calls should say that {expected}"
+  ensure(by_trace == expected and by_lines == expected, message)
 }
 
 fn main() {

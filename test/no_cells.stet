@@ -3,8 +3,7 @@
 
 import contours { Contours, Placement, Point, Thinning, max_side }
 import unix { Process }
-
-data Mismatch { message: Text }
+import ./support/mismatch { Mismatch, ensure }
 
 const levels = [5.0]
 const thinning = Thinning { tolerance: 0.5 }
@@ -43,13 +42,8 @@ fn peak_after(width: Int, height: Int) -> Int {
       F64(x)
     })
 
-    if not is_empty {
-      fail Mismatch { message: "{call} found something in {width} by {height}" }
-    }
-
-    if not are_in_turn or asked != width * height {
-      fail Mismatch { message: "{call} didn't ask once for each sample of {width} by {height}" }
-    }
+    ensure(is_empty, "{call} found something in {width} by {height}")
+    ensure(are_in_turn and asked == width * height, "{call} didn't ask once for each sample")
   }
 
   :ok(_, _, peak) = Process.resource_usage() else fail Mismatch { message: "can't read the peak" }
@@ -60,8 +54,7 @@ fn main() {
   for short_side in [0, 1] {
     tall = peak_after(short_side, max_side)
     wide = peak_after(max_side, short_side)
-    if wide > tall + spare_bytes {
-      fail Mismatch { message: "{max_side} by {short_side} took {wide >> 20} MB, not {tall >> 20}" }
-    }
+    message = "{max_side} by {short_side} took {wide >> 20} MB, not {tall >> 20}"
+    ensure(wide <= tall + spare_bytes, message)
   }
 }

@@ -3,8 +3,9 @@
 
 import contours { Thinning }
 import random
-import ./audit/survey { Mismatch, Survey }
+import ./audit/survey { Survey }
 import ./audit/terrains { Tangle, Terrain }
+import ./support/timing { ensure_fast, seconds }
 
 // The large grid has 64 times the samples, so anything quadratic would have a growth of about 64.
 // Caches alone give 1 to 3.
@@ -15,15 +16,6 @@ const most_growth = 7.0
 // A sample, a level or a point may cost this many times what sorting takes for each number. It
 // was measured at 1 to 4.
 const most_cost = 10.0
-
-// A busy machine can spoil a measurement, but code that's too slow fails them all.
-const tries = 5
-
-fn seconds<E>(work: fn() fails E) -> F64 {
-  start = Clock.monotonic()
-  work()
-  (Clock.monotonic() - start).float_seconds()
-}
 
 fn seconds_to_sort_each() -> F64 {
   var rng = random.new(1), numbers = List.filled_by(500_000, _ => rng.float())
@@ -47,17 +39,14 @@ fn seconds_to_trace_each(survey: Survey, repeats: Int) -> F64 {
   total / F64(items)
 }
 
-fn is_fast_enough(terrain: Terrain) -> Bool {
-  (small, large) = (terrain.survey(small_side), terrain.survey(large_side))
-  for _ in 0..tries {
+fn check_tracing(name: Str, small: Survey, large: Survey) {
+  ensure_fast(name, () => {
     each_large = seconds_to_trace_each(large, 1)
     growth = each_large / seconds_to_trace_each(small, 16)
     cost = each_large / seconds_to_sort_each()
-    Console.print("{terrain.name}: growth {growth.to_fixed(2)}, cost {cost.to_fixed(2)}")
-    if growth <= most_growth and cost <= most_cost { return true }
-  }
-
-  false
+    Console.print("{name}: growth {growth.to_fixed(2)}, cost {cost.to_fixed(2)}")
+    growth <= most_growth and cost <= most_cost
+  })
 }
 
 // Returns the time for each sample, level and unthinned point.
@@ -71,27 +60,20 @@ fn seconds_to_thin_each(survey: Survey, thinning: Thinning, repeats: Int) -> F64
 // With the small tolerance, distances decide what's kept, and with the large one, obstacles do.
 fn check_thinning(name: Str, small: Survey, large: Survey) {
   for thinning in [Thinning { tolerance: 0.1, least_area: 1.0 }, Thinning { tolerance: 1e9 }] {
-    if not thins_in_step(name, small, large, thinning) {
-      fail Mismatch { message: "{name} is too slow with {thinning}" }
-    }
+    ensure_fast("{name} with {thinning}", () => {
+      each_large = seconds_to_thin_each(large, thinning, 1)
+      growth = each_large / seconds_to_thin_each(small, thinning, 16)
+      Console.print("{name}, thinned: growth {growth.to_fixed(2)}, {(each_large * 1e9).round()} ns")
+      growth <= most_growth
+    })
   }
-}
-
-fn thins_in_step(name: Str, small: Survey, large: Survey, thinning: Thinning) -> Bool {
-  for _ in 0..tries {
-    each_large = seconds_to_thin_each(large, thinning, 1)
-    growth = each_large / seconds_to_thin_each(small, thinning, 16)
-    Console.print("{name}, thinned: growth {growth.to_fixed(2)}, {(each_large * 1e9).round()} ns")
-    if growth <= most_growth { return true }
-  }
-
-  false
 }
 
 fn main() {
   for terrain in Terrain.all {
-    if not is_fast_enough(terrain) { fail Mismatch { message: "{terrain.name} is too slow" } }
-    check_thinning(terrain.name, terrain.survey(small_side), terrain.survey(large_side))
+    (small, large) = (terrain.survey(small_side), terrain.survey(large_side))
+    check_tracing(terrain.name, small, large)
+    check_thinning(terrain.name, small, large)
   }
 
   for tangle in Tangle.all {

@@ -1,20 +1,15 @@
 // Thins a whole elevation tile, and checks the result, how many points it has, and the time.
 
 import contours { Contours, Thinning }
-import ./audit/survey { Mismatch, Survey }
+import ./audit/survey { Survey }
 import ./audit/terrains { rugged_ground }
 import ./audit/thinned { audit_apart, audit_course, textbook_count }
 import ./support/geometry { double_area, segments_of, unit }
 import ./support/grid { Grid }
+import ./support/mismatch { ensure }
+import ./support/timing { ensure_fast, seconds }
 
 const thinning = Thinning { tolerance: 0.5, least_area: 1.0 }
-
-// A busy machine can spoil a measurement, but code that's too slow fails them all.
-const tries = 5
-
-fn ensure(holds: Bool, message: Str) {
-  if not holds { fail Mismatch { message } }
-}
 
 // A ring that had been turned inside out would change this.
 fn double_area_covered(traced: Contours) -> i128 {
@@ -44,25 +39,17 @@ fn check_result(grid: Grid, levels: [F64]) {
   ensure(before > 3_000_000 and 2 * after <= 3 * alone, "too many points are left")
 }
 
-fn seconds<E>(work: fn() -> Contours fails E) -> F64 {
-  start = Clock.monotonic()
-  _ = work()
-  (Clock.monotonic() - start).float_seconds()
-}
-
-fn is_fast_enough(grid: Grid, levels: [F64]) -> Bool {
-  for _ in 0..tries {
-    (whole, thinned) =
-      (seconds(() => grid.trace(levels)), seconds(() => grid.thinned(levels, thinning)))
+fn check_time(grid: Grid, levels: [F64]) {
+  ensure_fast("thinning", () => {
+    whole = seconds(() => { _ = grid.trace(levels) })
+    thinned = seconds(() => { _ = grid.thinned(levels, thinning) })
     Console.print("{whole.to_fixed(2)} s unthinned, {thinned.to_fixed(2)} s thinned")
-    if thinned <= 10.0 * whole { return true }
-  }
-
-  false
+    thinned <= 10.0 * whole
+  })
 }
 
 fn main() {
   Survey { grid, levels } = rugged_ground(3601)
   check_result(grid, levels)
-  ensure(is_fast_enough(grid, levels), "thinning is too slow")
+  check_time(grid, levels)
 }

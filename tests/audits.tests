@@ -4,9 +4,10 @@
 import contours { Line, Point, Polygon, Thinning }
 import /test/audit/bands { audit_bands }
 import /test/audit/lines { audit_lines }
-import /test/audit/survey { Mismatch, Survey }
+import /test/audit/survey { Survey }
 import /test/audit/thinned { audit_apart, audit_course }
 import /test/support/grid { Grid }
+import /test/support/mismatch { Mismatch }
 import ./helpers/recipes { Recipe }
 
 // The audits' arithmetic overflows on extreme values, as the textbook's does.

@@ -2,7 +2,8 @@
 
 import contours { Contours, Line }
 import ../support/geometry { Exact, Segment, double_area, rings_of, segments_of, unit }
-import ./survey { GridEdge, Mismatch, Survey }
+import ../support/mismatch { Mismatch }
+import ./survey { GridEdge, Survey }
 
 pub fn audit_bands(survey: Survey, traced: Contours) {
   if traced.bands.size != survey.levels.size + 1 { fail Mismatch { message: "a band is missing" } }

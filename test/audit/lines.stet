@@ -5,7 +5,8 @@
 
 import contours { Line }
 import ../support/geometry { Exact, unit }
-import ./survey { GridEdge, Mismatch, Survey }
+import ../support/mismatch { Mismatch }
+import ./survey { GridEdge, Survey }
 import ./textbook { textbook_case }
 
 pub fn audit_lines(survey: Survey, lines: [Line]) {

@@ -4,8 +4,7 @@
 
 import ../support/geometry { Exact, unit }
 import ../support/grid { Grid }
-
-pub data Mismatch { message: Text }
+import ../support/mismatch { Mismatch }
 
 // The levels rise, and have no repeats.
 pub data Survey { grid: Grid, levels: List<F64> }

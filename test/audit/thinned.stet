@@ -3,7 +3,7 @@
 import contours { Line, Point }
 import ../support/geometry { Exact, Segment, rings_of, segments_of, unit }
 import ../support/grid { Grid }
-import ./survey { Mismatch }
+import ../support/mismatch { Mismatch }
 
 // A line has to keep its level, its ends and the order of its points, and stay near those that it
 // drops. The slack is for this audit's own rounding.
