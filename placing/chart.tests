@@ -1,5 +1,6 @@
 import ../tracing/levels { Levels }
 import ../tracing/mesh { Mesh }
+import ../tracing/sample_meshes { mesh_of }
 
 // Puts a 2 cm cell that rises from 0 to `high` along x at 9,000 km, where a tick is 25 of the
 // grid's steps. Returns the ticks of its bottom side's samples and crossings, from the low end.
@@ -29,8 +30,7 @@ test "a great many levels are refused only if they're crowded together" {
 
 // But for rounding, the line from (0.5, 2) to (3, 4/3) would go through (2, 1.6).
 test "a turn that rounding has undone is settled" {
-  rows: [Str; 3] = ["0111", "0650", "1306"]
-  mesh = Mesh.new(4, 3, Levels.new([2.0]), (x, y) => rows[y][x].to_digit(10).map(n => F64(n)))
+  mesh = mesh_of(["0111", "0650", "1306"], Levels.new([2.0]))
   turn = Turn.if_slight(
     Vector.of(Point { x: 0.5, y: 2.0 }),
     Vector.of(Point { x: 3.0, y: 1.33333333209157 }),

@@ -1,10 +1,11 @@
 import ../tracing/levels { Levels }
+import ../tracing/sample_meshes { mesh_of }
 import ./axis { Axis }
 
 // The other line has a point at (2, 1.6), which only rounding keeps off the shortcut.
 test "a shortcut that's barely clear on the grid is blocked if it isn't clear on the map" {
-  (rows, levels): ([Str; 3], Levels) = (["0111", "0650", "1306"], Levels.new([2.0]))
-  mesh = Mesh.new(4, 3, levels, (x, y) => rows[y][x].to_digit(10).map(n => F64(n)))
+  levels = Levels.new([2.0])
+  mesh = mesh_of(["0111", "0650", "1306"], levels)
   east = Axis.of(5e5, 0.02, 4) else panic("the axis was refused")
   north = Axis.of(9e6, -0.02, 3) else panic("the axis was refused")
   chart = Chart.of(east, north, mesh.crossings) else panic("there's room")

@@ -1,10 +1,10 @@
 import ../tracing/levels { Levels }
+import ../tracing/sample_meshes { mesh_of }
 
-// Returns whether each line at level 2 goes. A sample is a digit, or "." if it's missing.
+// Returns whether each line at level 2 goes.
 fn small_of(rows: [Str], least_area: F64) -> List<Bool> {
   levels = Levels.new([2.0])
-  mesh =
-    Mesh.new(rows[0].size, rows.size, levels, (x, y) => rows[y][x].to_digit(10).map(n => F64(n)))
+  mesh = mesh_of(rows, levels)
   find_small(mesh, Paths.new(mesh, levels), least_area)
 }
 

@@ -1,13 +1,12 @@
 import ../tracing/levels { Levels }
-import ../tracing/mesh { Mesh }
 import ../tracing/paths { Paths }
+import ../tracing/sample_meshes { mesh_of }
 
 // Tries shortcuts in turn on the lines at level 2, and returns which were taken. Each is a line's
-// index and two of its points'. A sample is a digit, or "." if it's missing.
+// index and two of its points'.
 fn taken(rows: [Str], shortcuts: [(Size, Size, Size)]) -> List<Bool> {
   levels = Levels.new([2.0])
-  mesh =
-    Mesh.new(rows[0].size, rows.size, levels, (x, y) => rows[y][x].to_digit(10).map(n => F64(n)))
+  mesh = mesh_of(rows, levels)
   var obstacles = Obstacles.new(Paths.new(mesh, levels).lines, mesh.rim)
   shortcuts.map(((line, from, to)) => {
     obstacles.try_shortcut(obstacles.stretch(line, from, to), (_, _) => none) is :taken

@@ -1,8 +1,9 @@
-// Describes each ring by its band and its points. A sample is a digit, or "." if it's missing.
+import ./sample_meshes { mesh_of }
+
+// Describes each ring by its band and its points.
 fn rings_of(rows: [Str], given: [F64]) -> List<Text> {
   levels = Levels.new(given)
-  mesh =
-    Mesh.new(rows[0].size, rows.size, levels, (x, y) => rows[y][x].to_digit(10).map(n => F64(n)))
+  mesh = mesh_of(rows, levels)
   paths = Paths.new(mesh, levels)
   rings = Rings.new(mesh, paths)
   List.filled_by(rings.starts.size, ring => {
