@@ -1,12 +1,11 @@
 // Checks the rules about bands on generated grids, and on every small one.
 
-import contours { Band, Contours, Polygon }
-import /test/support/geometry {
-  Exact, Segment, are_disjoint, boundary, double_area, rings_of, segments_of, unit, winding,
-}
+import contours { Band }
+import /test/support/geometry { Exact, boundary, unit, winding }
 import /test/support/grid { Grid }
+import ./helpers/band_checks { expect_shared_boundaries, expect_tiling, expect_valid }
+import ./helpers/line_checks { expect_line_rules }
 import ./helpers/recipes { Recipe }
-import ./line_rules { expect_line_rules }
 
 fn expect_band_rules(grid: Grid, levels: [F64]) {
   traced = grid.trace(levels)
@@ -22,48 +21,6 @@ fn expect_band_rules(grid: Grid, levels: [F64]) {
   expect_tiling(grid, traced.bands.flat_map(band => band.polygons.map(boundary)))
 }
 
-// Each ring is closed, simple and wound the right way, and together they leave the inside
-// connected.
-pub fn expect_valid(polygon: Polygon) {
-  rings = rings_of(polygon)
-  var ring_at = Map<Exact, Int>(), groups = List.filled_by(rings.size, i => i)
-  for i, ring in rings {
-    segments = segments_of(ring)
-    expect ring.first() == ring.last() and are_disjoint(segments)
-    expect if i == 0 { double_area(segments) > 0 } else { double_area(segments) < 0 }
-
-    // Rings may touch, but a loop of rings that touch would cut the polygon in two.
-    for segment in segments {
-      if ring_at.get(segment.from) is some(other) {
-        (mine, theirs) = (groups[i], groups[other])
-        expect mine != theirs
-        groups = groups.map(group => if group == theirs { mine } else { group })
-      }
-
-      ring_at[segment.from] = i
-    }
-  }
-}
-
-// Away from the rim, a band's boundary is exactly its lower lines, and its upper lines in reverse.
-pub fn expect_shared_boundaries(grid: Grid, traced: Contours, band: Band) {
-  var expected = List<Segment>()
-  for line in traced.lines {
-    if band.lower == line.level { expected.extend(segments_of(line.points)) }
-    if band.upper == line.level { expected.extend(segments_of(line.points.reversed())) }
-  }
-
-  inner = band.polygons.flat_map(boundary).filter(segment => not is_along_rim(grid, segment))
-  expect inner.size == expected.size and Set.of(inner) == Set.of(expected)
-}
-
-fn is_along_rim(grid: Grid, segment: Segment) -> Bool {
-  Segment { from, to } = segment
-  (x, y) = (min(from.x, to.x) / unit, min(from.y, to.y) / unit)
-  if from.x == to.x and from.x % unit == 0 { return grid.has_cell(x - 1, y) != grid.has_cell(x, y) }
-  from.y == to.y and from.y % unit == 0 and grid.has_cell(x, y - 1) != grid.has_cell(x, y)
-}
-
 // A known cell's first corner is in the band that its value belongs to, and in no other.
 fn expect_right_samples(grid: Grid, band: Band) {
   segments = band.polygons.flat_map(boundary)
@@ -74,28 +31,6 @@ fn expect_right_samples(grid: Grid, band: Band) {
       expect winding(segments, Exact { x: x * unit, y: y * unit })
         == Int(belongs and grid.has_cell(x, y))
     }
-  }
-}
-
-// The areas add up exactly, and a point is in one polygon if its cell is known, and otherwise none.
-// A hole that's in the wrong polygon makes that one wind backward.
-pub fn expect_tiling(grid: Grid, polygons: [List<Segment>]) {
-  var known_cells: i128 = 0, probes = Set<Exact>()
-  for y in -1..grid.height {
-    for x in -1..grid.width {
-      if grid.has_cell(x, y) { known_cells += 1 }
-      probes.add(Exact { x: x * unit, y: y * unit })
-      probes.add(Exact { x: x * unit + unit / 2, y: y * unit + unit / 2 })
-    }
-  }
-
-  expect polygons.sum(polygon => double_area(polygon)) == 2 * known_cells * unit * unit
-
-  for polygon in polygons { probes.extend(polygon.map(segment => segment.from)) }
-  for probe in probes {
-    turns = polygons.map(polygon => winding(polygon, probe))
-    expect turns.all(count => count >= 0)
-    expect turns.sum() == Int(grid.has_cell(probe.x.floor_div(unit), probe.y.floor_div(unit)))
   }
 }
 

@@ -1,27 +1,11 @@
 // Checks the rules about lines on generated grids.
 
-import contours { Line, Point }
+import contours { Point }
 import /test/audit/textbook { textbook_case }
-import /test/support/geometry { Exact, are_disjoint, segments_of, unit }
+import /test/support/geometry { unit }
 import /test/support/grid { Grid }
+import ./helpers/line_checks { expect_line_rules }
 import ./helpers/recipes { Recipe }
-
-pub fn expect_line_rules(grid: Grid, lines: [Line]) {
-  expect are_disjoint(lines.flat_map(line => segments_of(line.points)))
-  for line in lines {
-    expect line.points.size >= 2
-    ends = [line.points[0], line.points[line.points.size - 1]]
-    expect line.is_closed() == (ends[0] == ends[1])
-    expect ends.all(end => is_on_rim(grid, Exact.of(end)) != line.is_closed())
-  }
-}
-
-// Whether a point has a known cell on one side and not on the other.
-fn is_on_rim(grid: Grid, point: Exact) -> Bool {
-  (x, y) = (point.x / unit, point.y / unit)
-  if point.x % unit == 0 { return grid.has_cell(x - 1, y) != grid.has_cell(x, y) }
-  point.y % unit == 0 and grid.has_cell(x, y - 1) != grid.has_cell(x, y)
-}
 
 test "lines never meet, and each closes or ends at the edge of the data" (recipe: Recipe) {
   (grid, levels) = recipe.make()

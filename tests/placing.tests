@@ -2,8 +2,8 @@
 
 import contours { Point, Thinning }
 import /test/support/grid { Grid, placement_of }
+import ./helpers/map_checks { Scale }
 import ./helpers/results { area, areas, hole_counts, path_text }
-import ./placing_rules { Scale }
 
 const peak = Grid { width: 3, height: 3, samples: [0.0, 0.0, 0.0, 0.0, 40.0, 0.0, 0.0, 0.0, 0.0] }
 const slope = Grid.of(["04", "04"])

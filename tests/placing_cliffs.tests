@@ -4,9 +4,10 @@
 import contours { Placement, Thinning }
 import random
 import /test/support/grid { Grid, placement_of }
-import ./placing_rules {
-  expect_moved, expect_same_parts, expect_same_points, expect_valid_map, strip,
+import ./helpers/map_checks {
+  expect_moved, expect_same_parts, expect_same_points, expect_valid_map,
 }
+import ./placing_rules { strip }
 
 // Some samples are at the floor. The rest, and the levels, are on one of the ten rungs above it.
 table Ladder         | floor: F64 {

@@ -1,14 +1,14 @@
 // Checks the rules about thinning on generated grids, by brute force.
 
-import contours { Band, Line, Point, Polygon, Thinning }
+import contours { Band, Line, Polygon, Thinning }
 import /test/audit/thinned { audit_course, distance }
 import /test/support/geometry {
   Exact, Segment, boundary, double_area, rings_of, segments_of, unit, winding,
 }
 import /test/support/grid { Grid }
-import ./band_rules { expect_shared_boundaries, expect_tiling, expect_valid }
+import ./helpers/band_checks { expect_shared_boundaries, expect_tiling, expect_valid }
+import ./helpers/line_checks { expect_line_rules, is_clear_of_rim }
 import ./helpers/recipes { Recipe }
-import ./line_rules { expect_line_rules }
 
 fn expect_thinning_rules(grid: Grid, levels: [F64], thinning: Thinning) {
   (whole, traced) = (grid.trace(levels), grid.thinned(levels, thinning))
@@ -53,21 +53,6 @@ fn is_small(grid: Grid, line: Line, least_area: F64) -> Bool {
 }
 
 fn rim_of(grid: Grid) -> List<Segment> { grid.trace([]).bands[0].polygons.flat_map(boundary) }
-
-// Whether a line meets the rim only at its two ends.
-pub fn is_clear_of_rim(points: [Point], rim: [Segment]) -> Bool {
-  segments = segments_of(points)
-  for i, segment in segments {
-    for edge in rim {
-      starts_there = i == 0 and edge.has(segment.from) and edge.side_of(segment.to) > 0
-      ends_there =
-        i == segments.size - 1 and edge.has(segment.to) and edge.side_of(segment.from) > 0
-      if segment.meets(edge) and not starts_there and not ends_there { return false }
-    }
-  }
-
-  true
-}
 
 fn is_near_ends(line: Line, thinning: Thinning) -> Bool {
   (first, last) = (line.points[0], line.points[line.points.size - 1])
