@@ -8,7 +8,7 @@ import /test/audit/survey { Survey }
 import /test/audit/thinned { audit_apart, audit_course }
 import /test/support/grid { Grid }
 import /test/support/mismatch { Mismatch }
-import ./helpers/recipes { Recipe }
+import ./helpers/grids { Recipe }
 
 // The audits' arithmetic overflows on extreme values, as the textbook's does.
 test "generated grids pass the audits" (recipe: Recipe, has_ties: Bool) {

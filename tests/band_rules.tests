@@ -4,8 +4,8 @@ import contours { Band }
 import /test/support/geometry { Exact, boundary, unit, winding }
 import /test/support/grid { Grid }
 import ./helpers/band_checks { expect_shared_boundaries, expect_tiling, expect_valid }
+import ./helpers/grids { Recipe }
 import ./helpers/line_checks { expect_line_rules }
-import ./helpers/recipes { Recipe }
 
 fn expect_band_rules(grid: Grid, levels: [F64]) {
   traced = grid.trace(levels)

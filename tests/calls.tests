@@ -2,7 +2,7 @@
 
 import contours { Line, Placement, PlacementProblem, Problem, Thinning, ThinningProblem }
 import sim
-import /test/support/grid { placement_of }
+import ./helpers/maps { placement_of }
 
 type Call = trace | lines | trace_thinned | lines_thinned | trace_placed | lines_placed
 

@@ -4,8 +4,8 @@ import contours { Point }
 import /test/audit/textbook { textbook_case }
 import /test/support/geometry { unit }
 import /test/support/grid { Grid }
+import ./helpers/grids { Recipe }
 import ./helpers/line_checks { expect_line_rules }
-import ./helpers/recipes { Recipe }
 
 test "lines never meet, and each closes or ends at the edge of the data" (recipe: Recipe) {
   (grid, levels) = recipe.make()

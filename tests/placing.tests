@@ -1,8 +1,9 @@
 // Examples of results in map coordinates.
 
 import contours { Point, Thinning }
-import /test/support/grid { Grid, placement_of }
+import /test/support/grid { Grid }
 import ./helpers/map_checks { Scale }
+import ./helpers/maps { placement_of }
 import ./helpers/results { area, areas, hole_counts, path_text }
 
 const peak = Grid { width: 3, height: 3, samples: [0.0, 0.0, 0.0, 0.0, 40.0, 0.0, 0.0, 0.0, 0.0] }

@@ -3,11 +3,12 @@
 
 import contours { Placement, Thinning }
 import random
-import /test/support/grid { Grid, placement_of }
+import /test/support/grid { Grid }
+import ./helpers/grids { Recipe, strip }
 import ./helpers/map_checks {
   expect_moved, expect_same_parts, expect_same_points, expect_valid_map,
 }
-import ./placing_rules { strip }
+import ./helpers/maps { Region, placement_of }
 
 // Some samples are at the floor. The rest, and the levels, are on one of the ten rungs above it.
 table Ladder         | floor: F64 {
@@ -67,8 +68,8 @@ test "cliffs and densities make valid maps with those points" (ladder: Ladder, s
 test "cliffs and densities make valid maps near the limit" (ladder: Ladder, seed: u32) {
   set_time_limit(120s)
   Case { grid, levels, placement: drawn, tolerance } = ladder.draw(seed, 7)
-  steps = (1.1e-4.copysign(drawn.step_x), 1.15e-4.copysign(drawn.step_y))
-  (placement, thinning) = (placement_of((1e7, -1e7), steps), Thinning { tolerance })
+  placement = Region.near_the_limit.placement(drawn.step_x < 0.0, drawn.step_y < 0.0)
+  thinning = Thinning { tolerance }
   placed = grid.placed(levels, placement, thinning)
   expect_same_parts(placed, grid.thinned(levels, thinning))
   expect_valid_map(grid, placed, placement)
@@ -76,7 +77,7 @@ test "cliffs and densities make valid maps near the limit" (ladder: Ladder, seed
 
 test "one line with no room doesn't change the cliffs beyond a gap" (seed: u32) {
   set_time_limit(120s)
-  var rng = random.new(seed), grid = Grid.of_numbers(strip)
+  var rng = random.new(seed), grid = copy strip
   grid.samples.grow_by(grid.width, none)
   grid.samples.append(Ladder.heights_with_9999.samples(12 * grid.width, edit rng))
   grid.height += 13
@@ -85,4 +86,37 @@ test "one line with no room doesn't change the cliffs beyond a gap" (seed: u32) 
   placed = grid.placed_lines(levels, placement_of((5e5, 9e6), (0.02, 0.02)), thinning)
   sizes = grid.thinned(levels, thinning).lines.map(line => line.points.size)
   expect placed.map(line => line.points.size) == [sizes[0] + 1] + sizes[1..]
+}
+
+fn cliffs(seed: u32, side: Int) -> Grid {
+  (grid, _) = Recipe {
+    seed,
+    width: side,
+    height: side,
+    values: :digits,
+    gap_percent: 15,
+    level_count: 1,
+  }.make()
+
+  Grid { ..grid, samples: grid.samples.map(sample => some(sample else -3.4e38)) }
+}
+
+// Samples on levels, and lines packed along cliffs, give many shortcuts that are only just clear.
+test "a drone survey's cliffs are thinned as on the grid" (
+  seed: u32,
+  flips_x: Bool,
+  flips_y: Bool,
+) {
+  set_time_limit(120s)
+  (grid, levels) = (cliffs(seed, 6), List.filled_by(8, i => F64(i) / 2.0))
+  (placement, thinning) =
+    (Region.far_north.placement(flips_x, flips_y), Thinning { tolerance: 2.0 })
+  placed = grid.placed(levels, placement, thinning)
+  expect_valid_map(grid, placed, placement)
+  expect_same_points(placed, grid.thinned(levels, thinning), placement)
+}
+
+test "cliffs keep the grid's points even where there are few F64s to a cell" {
+  placement = Region.near_the_limit.placement(flips_y: each(false, true))
+  expect_moved(cliffs(u32(each(12, 19)), 5), List.filled_by(20, i => F64(i) / 5.0), placement, 2.0)
 }

@@ -7,8 +7,8 @@ import /test/support/geometry {
 }
 import /test/support/grid { Grid }
 import ./helpers/band_checks { expect_shared_boundaries, expect_tiling, expect_valid }
+import ./helpers/grids { Recipe }
 import ./helpers/line_checks { expect_line_rules, is_clear_of_rim }
-import ./helpers/recipes { Recipe }
 
 fn expect_thinning_rules(grid: Grid, levels: [F64], thinning: Thinning) {
   (whole, traced) = (grid.trace(levels), grid.thinned(levels, thinning))
@@ -89,7 +89,7 @@ fn without(band: Band, dropped: Set<Exact>) -> Band {
   Band { ..band, polygons }
 }
 
-pub type Choice = Int where 0 <= it < 6
+type Choice = Int where 0 <= it < 6
 
 test "thinned lines and bands follow the rules" (recipe: Recipe, tolerance: Choice, area: Choice) {
   set_time_limit(120s)

@@ -1,6 +1,6 @@
 // A grid that holds all its samples, so that tests and scripts can trace it and look at it.
 
-import contours { Contours, Line, Placement, Point, Thinning }
+import contours { Contours, Line, Placement, Thinning }
 
 pub data Grid { width: Size, height: Size, samples: List<F64?> }
 
@@ -69,8 +69,4 @@ pub fn Grid.placed_lines(
   thinning: Thinning = Thinning {},
 ) -> List<Line> {
   contours.lines_placed(@width, @height, levels, placement, thinning, (x, y) => @at(x, y))
-}
-
-pub fn placement_of(origin: (F64, F64), step: (F64, F64)) -> Placement {
-  Placement { origin: Point { x: origin.0, y: origin.1 }, step_x: step.0, step_y: step.1 }
 }

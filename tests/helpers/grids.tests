@@ -1,4 +1,4 @@
-// Makes the grids that generated tests trace.
+// The grids that several test files trace.
 
 import random
 import /test/support/grid { Grid }
@@ -41,3 +41,9 @@ fn Values.draw(self, edit rng: random.Rng) -> F64 {
     }
   }
 }
+
+// A strip of data between the rim and a cliff. The line at 0 follows the cliff for 21 cells, and
+// then passes a sample that's exactly on the level 3. At 2 cm in the far north, a map has no room
+// for that.
+pub const strip =
+  Grid.of_numbers([[3.0] + List.filled(20, 2.0) + [3.0, -9999.0], List.filled(23, -9999.0)])
