@@ -228,7 +228,7 @@ far from 0 the grid gets on it.
 
 ## What's proved
 
-These hold of what `trace` and `lines` return, for a grid of any size. tracing/results.stet has the
+These hold of what `trace` and `lines` return, for a grid of any size. tracing/laws.stet has the
 exact statements.
 
 - **Lines are where the data says.** A level's lines have one point between each two neighbouring

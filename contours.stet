@@ -10,12 +10,12 @@ import ./placing/map_lines
 import ./thinning/laws { are_remaining, are_thinned, are_thinned_bands }
 import ./thinning/thin
 import ./tracing/bands
+import ./tracing/laws as tracing_laws { are_bands, are_by_level, are_contours }
 import ./tracing/levels { Levels }
 import ./tracing/mesh { Mesh }
 import ./tracing/paths { Paths }
-import ./tracing/results { are_bands, are_by_level, are_contours }
 import ./tracing/shapes
-import ./tracing/sites { Grid }
+import ./tracing/sites_laws { Grid }
 import ./tracing/spacing
 
 pub type Point = shapes.Point
@@ -29,10 +29,10 @@ pub type Placement = shapes.Placement
 pub data Contours { lines: List<Line>, bands: List<Band> }
 
 // In a wider or taller grid, an F64 couldn't hold every point exactly.
-pub const max_side = (1 << 53) / spacing.steps
+pub const max_side = (1 << 53) / spacing.units_per_cell
 
 // Any more wouldn't all fit between two samples without touching.
-pub const max_levels = spacing.steps - 1
+pub const max_levels = spacing.units_per_cell - 1
 
 pub type Problem =
   | size_out_of_range(width: Int, height: Int)
@@ -206,7 +206,7 @@ pub fn trace_thinned<E>(
   sorted = checked_levels(levels)
   mesh = checked_mesh(width, height, sorted, sample)
   paths = Paths.new(mesh, sorted)
-  proof results.paths_are_contours(paths, mesh, paths.lines)
+  proof tracing_laws.paths_are_contours(paths, mesh, paths.lines)
   thinned = thin.lines(mesh, paths, thinning.tolerance, thinning.least_area)
   filled = bands.fill(mesh, paths, sorted, thinned)
   Contours { lines: remaining_by_level(thinned), bands: filled }
@@ -245,7 +245,7 @@ pub fn lines_thinned<E>(
   sorted = checked_levels(levels)
   mesh = checked_mesh(width, height, sorted, sample)
   paths = Paths.new(mesh, sorted)
-  proof results.paths_are_contours(paths, mesh, paths.lines)
+  proof tracing_laws.paths_are_contours(paths, mesh, paths.lines)
   remaining_by_level(thin.lines(mesh, paths, thinning.tolerance, thinning.least_area))
 }
 
@@ -290,7 +290,7 @@ pub fn trace_placed<E>(
   (x, y) = checked_axes(width, height, placement)
   mesh = checked_mesh(width, height, sorted, sample)
   paths = Paths.new(mesh, sorted)
-  proof results.paths_are_contours(paths, mesh, paths.lines)
+  proof tracing_laws.paths_are_contours(paths, mesh, paths.lines)
   var map = Chart.of(x, y, mesh.crossings) else fail PlacementProblem.levels_too_crowded
   thinned = map_lines.thin_for_map(mesh, paths, thinning.tolerance, thinning.least_area, edit map)
   filled = bands.fill(mesh, paths, sorted, thinned)
@@ -340,7 +340,7 @@ pub fn lines_placed<E>(
   (x, y) = checked_axes(width, height, placement)
   mesh = checked_mesh(width, height, sorted, sample)
   paths = Paths.new(mesh, sorted)
-  proof results.paths_are_contours(paths, mesh, paths.lines)
+  proof tracing_laws.paths_are_contours(paths, mesh, paths.lines)
   var map = Chart.of(x, y, mesh.crossings) else fail PlacementProblem.levels_too_crowded
   thinned = map_lines.thin_for_map(mesh, paths, thinning.tolerance, thinning.least_area, edit map)
   var remaining = remaining_by_level(thinned)
@@ -364,7 +364,7 @@ fn lines_by_level(take paths: Paths, mesh: ProofOnly<Mesh>) -> List<Line> {
   claim are_by_level(result)
 
   found = paths.into_lines_by_level()
-  proof results.paths_are_contours(old paths, mesh, found)
+  proof tracing_laws.paths_are_contours(old paths, mesh, found)
   found
 }
 

@@ -1,7 +1,8 @@
 // One axis of a map.
 //
-// Coordinates are whole numbers of ticks. A tick is the space between F64s at the end of the grid
-// that's farther from zero, so an F64 holds each exactly, and geometry in ticks is the map's own.
+// A step is the size of a cell on the map, with a sign. Coordinates are whole numbers of ticks. A
+// tick is the space between F64s at the end of the grid that's farther from zero, so an F64 holds
+// each exactly, and geometry in ticks is the map's own.
 
 part axis_proofs
 
@@ -9,7 +10,7 @@ import ./laws { fits, is_accurate }
 
 // A point has to be within a thousandth of a step of its place. Some ticks of that are set aside
 // for rounding.
-const most_error = 0.00099
+const most_error_in_steps = 0.00099
 const rounding_ticks = 16.0
 
 // With these, a step has over 45,000 ticks, and a tick doesn't underflow.
@@ -42,7 +43,7 @@ pub fn Axis.of(origin: F64, step: F64, samples: Size) -> Axis? {
 
   (_, exponent) = max(farthest, step.abs()).frexp()
   tick = 1.0.ldexp(exponent - 53)
-  slack = (step.abs() / tick * most_error - rounding_ticks).to_int()
+  slack = (step.abs() / tick * most_error_in_steps - rounding_ticks).to_int()
     else panic("a step has at most 2^53 ticks")
   Axis { origin, step, tick, slack }
 }

@@ -3,7 +3,7 @@ import ../tracing/mesh { Mesh }
 import ../tracing/sample_meshes { mesh_of }
 
 // Puts a 2 cm cell that rises from 0 to `high` along x at 9,000 km, where a tick is 25 of the
-// grid's steps. Returns the ticks of its bottom side's samples and crossings, from the low end.
+// grid's units. Returns the ticks of its bottom side's samples and crossings, from the low end.
 fn ticks_along(levels: [F64], high: F64, high_x: Int, step: F64) -> List<Int>? {
   mesh = Mesh.new(2, 2, Levels.new(levels), (x, _) => if x == high_x { high } else { 0.0 })
   axis = Axis.of(9e6, step, 2) else panic("the axis was refused")

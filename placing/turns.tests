@@ -8,7 +8,7 @@ test "a turn that errors of a thousandth of a cell can undo is slight" (
   share: u8,
   aside: Aside,
 ) {
-  (error, scale) = (steps / 1000, each(steps, steps / 1000))
+  (error, scale) = (units_per_cell / 1000, each(units_per_cell, units_per_cell / 1000))
   (from, to) = (Vector { x: 0, y: 0 }, Vector { x: x * scale, y: y * scale })
   point = Vector { x: to.x * share / 200, y: to.y * share / 200 + aside * error / 5 }
   side = to.cross(point).sign()

@@ -4,7 +4,7 @@ import contours { Contours }
 import ./audit/bands { audit_bands }
 import ./audit/lines { audit_lines }
 import ./audit/terrains { Terrain }
-import ./support/geometry { boundary, double_area, unit }
+import ./support/geometry { boundary, double_area, double_cell_area }
 import ./support/grid { Grid }
 import ./support/mismatch { ensure }
 
@@ -13,7 +13,7 @@ const cells = (side - 1) * (side - 1)
 
 fn ensure_area(traced: Contours, expected: Int) {
   covered = traced.bands.sum(band => double_area(band.polygons.flat_map(boundary)))
-  ensure(covered == i128(expected) * 2 * unit * unit, "the bands don't cover {expected} cells")
+  ensure(covered == i128(expected) * double_cell_area, "the bands don't cover {expected} cells")
 }
 
 fn most_holes(traced: Contours) -> Int? {

@@ -4,7 +4,7 @@ import contours { Contours, Thinning }
 import ./audit/survey { Survey }
 import ./audit/terrains { rugged_ground }
 import ./audit/thinned { audit_apart, audit_course, textbook_count }
-import ./support/geometry { double_area, segments_of, unit }
+import ./support/geometry { double_area, double_cell_area, segments_of }
 import ./support/grid { Grid }
 import ./support/mismatch { ensure }
 import ./support/timing { ensure_fast, seconds }
@@ -24,7 +24,7 @@ fn check_result(grid: Grid, levels: [F64]) {
 
   // A loop of less than a cell can't surround a gap.
   remaining = whole.lines.filter(line => {
-    not line.is_closed() or double_area(segments_of(line.points)).abs() >= 2 * unit * unit
+    not line.is_closed() or double_area(segments_of(line.points)).abs() >= double_cell_area
   })
 
   ensure(traced.lines.size == remaining.size, "the wrong loops were left out")

@@ -1,7 +1,7 @@
 // Checks the rules about bands on generated grids, and on every small one.
 
 import contours { Band }
-import /test/support/geometry { Exact, boundary, unit, winding }
+import /test/support/geometry { Exact, boundary, winding }
 import /test/support/grid { Grid }
 import ./helpers/band_checks { expect_shared_boundaries, expect_tiling, expect_valid }
 import ./helpers/grids { Recipe }
@@ -28,8 +28,7 @@ fn expect_right_samples(grid: Grid, band: Band) {
     for x in 0..grid.width {
       value = grid.at(x, y) else continue
       belongs = (band.lower else -F64.infinity()) <= value < (band.upper else F64.infinity())
-      expect winding(segments, Exact { x: x * unit, y: y * unit })
-        == Int(belongs and grid.has_cell(x, y))
+      expect winding(segments, Exact.at_sample(x, y)) == Int(belongs and grid.has_cell(x, y))
     }
   }
 }

@@ -2,7 +2,7 @@
 
 import contours { Point }
 import /test/audit/textbook { textbook_case }
-import /test/support/geometry { unit }
+import /test/support/geometry { units_per_cell }
 import /test/support/grid { Grid }
 import ./helpers/grids { Recipe }
 import ./helpers/line_checks { expect_line_rules }
@@ -39,7 +39,7 @@ fn textbook_segments(grid: Grid, level: F64) -> List<(Point, Point)> {
 
 // Rounding can move a point by half a unit, and keeping it apart by a unit for each level.
 fn is_near(a: Point, b: Point, level_count: Int) -> Bool {
-  (a.x - b.x).hypot(a.y - b.y) <= F64(level_count + 1) / F64(unit)
+  (a.x - b.x).hypot(a.y - b.y) <= F64(level_count + 1) / F64(units_per_cell)
 }
 
 // The textbook's arithmetic overflows on extreme values, so those are left to the test above.

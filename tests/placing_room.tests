@@ -89,7 +89,7 @@ test "a point in a narrow wedge keeps its place there" {
   expect_moved(grid, [1e-9, 2e-9], placement, 2.25)
 }
 
-// On the grid, the shortcut clears the line around that sample by a sixth of a step. With both its
+// On the grid, the shortcut clears the line around that sample by a sixth of a unit. With both its
 // ends a thousandth of a cell farther out, it would still be under the first F64 beside the rim.
 test "where a map has no room for the grid's shortcuts, lines keep other points and stay apart" {
   (grid, levels, thinning) = (strip, [0.0, 3.0], Thinning { tolerance: 2.0 })

@@ -3,7 +3,7 @@
 import contours { Band, Line, Polygon, Thinning }
 import /test/audit/thinned { audit_course, distance }
 import /test/support/geometry {
-  Exact, Segment, boundary, double_area, rings_of, segments_of, unit, winding,
+  Exact, Segment, boundary, double_area, double_cell_area, rings_of, segments_of, winding,
 }
 import /test/support/grid { Grid }
 import ./helpers/band_checks { expect_shared_boundaries, expect_tiling, expect_valid }
@@ -43,13 +43,13 @@ fn is_small(grid: Grid, line: Line, least_area: F64) -> Bool {
   if not line.is_closed() { return false }
   for y in 0..grid.height {
     for x in 0..grid.width {
-      middle = Exact { x: x * unit + unit / 2, y: y * unit + unit / 2 }
+      middle = Exact.at_middle_of_cell(x, y)
       if not grid.has_cell(x, y) and winding(ring, middle) != 0 { return false }
     }
   }
 
   eighths = (least_area * 8.0).to_int() else panic("these tests use whole eighths")
-  double_area(ring).abs() * 4 < i128(eighths) * unit * unit
+  double_area(ring).abs() * 8 < i128(eighths) * double_cell_area
 }
 
 fn rim_of(grid: Grid) -> List<Segment> { grid.trace([]).bands[0].polygons.flat_map(boundary) }

@@ -1,24 +1,26 @@
-// Plane geometry with no rounding. Lines can be a single step apart, and a caller's limit can be
+// Plane geometry with no rounding. Lines can be a single unit apart, and a caller's limit can be
 // exactly a distance or an area, so F64s alone would misjudge them.
 
 import big { Integer }
 import ../tracing/shapes { Point }
-import ../tracing/spacing { steps }
+import ../tracing/spacing { units_per_cell }
 
-// A point, or the way from one to another, in steps.
+// A point, or the way from one to another, in units.
 pub data Vector { x: Int, y: Int }
 
 pub fn Vector.of(point: Point) -> Vector {
-  claim result == in_steps(point)
+  claim result == in_units(point)
 
-  Vector { x: to_steps(point.x), y: to_steps(point.y) }
+  Vector { x: to_units(point.x), y: to_units(point.y) }
 }
 
-fn to_steps(coordinate: F64) -> Int {
-  (coordinate * F64(steps)).to_int() else panic("a point is in the grid")
+fn to_units(coordinate: F64) -> Int {
+  (coordinate * F64(units_per_cell)).to_int() else panic("a point is in the grid")
 }
 
-pub fn Vector.point(self) -> Point { Point { x: F64(@x) / F64(steps), y: F64(@y) / F64(steps) } }
+pub fn Vector.point(self) -> Point {
+  Point { x: F64(@x) / F64(units_per_cell), y: F64(@y) / F64(units_per_cell) }
+}
 
 pub fn Vector.minus(self, other: Vector) -> Vector { Vector { x: @x - other.x, y: @y - other.y } }
 
@@ -78,7 +80,7 @@ pub fn Reach.of(points: [Point], from: Point, to: Point) -> Reach {
 pub spec fn Reach.covers(self, point: Point, from: Point, to: Point) -> Bool {
   opaque
 
-  (p, a, b) = (in_steps(point), in_steps(from), in_steps(to))
+  (p, a, b) = (in_units(point), in_units(from), in_units(to))
   along = (b.x - a.x) * (p.x - a.x) + (b.y - a.y) * (p.y - a.y)
   across = (b.x - a.x) * (p.y - a.y) - (b.y - a.y) * (p.x - a.x)
   distance_squared(a, p) <= @beyond
@@ -97,10 +99,13 @@ proof fn more_reach_covers_more(less: Reach, more: Reach, from: Point, to: Point
   }
 }
 
-spec fn in_steps(point: Point) -> Vector {
+spec fn in_units(point: Point) -> Vector {
   opaque
 
-  Vector { x: (point.x * F64(steps)).to_int() else 0, y: (point.y * F64(steps)).to_int() else 0 }
+  Vector {
+    x: (point.x * F64(units_per_cell)).to_int() else 0,
+    y: (point.y * F64(units_per_cell)).to_int() else 0,
+  }
 }
 
 spec fn distance_squared(a: Vector, b: Vector) -> Int {
@@ -113,11 +118,11 @@ pub fn Reach.is_within(self, tolerance: F64) -> Bool {
     and is_root_within(@beyond, 1, 1, tolerance)
 }
 
-// Whether a distance of sqrt(a * b / divisor) steps is at most the tolerance. F64s settle all but
+// Whether a distance of sqrt(a * b / divisor) units is at most the tolerance. F64s settle all but
 // the near ties, with a margin that's a thousand times what they can be off by.
 fn is_root_within(a: i128, b: i128, divisor: i128, tolerance: F64) -> Bool {
   if a == 0 { return true }
-  limit = tolerance * F64(steps)
+  limit = tolerance * F64(units_per_cell)
   (found, allowed) = (F64(a) * F64(b), limit * limit * F64(divisor))
   if (found - allowed).abs() > found * 1e-12 { return found < allowed }
 
@@ -131,7 +136,7 @@ pub fn encloses_less(points: [Point], cells: F64) -> Bool {
   for i in 1..points.size { sum += Vector.of(points[i - 1]).cross(Vector.of(points[i])) }
 
   // Rounding can make two numbers equal, but it never swaps them.
-  (area, limit) = (sum.abs(), cells * F64(2 * steps * steps))
+  (area, limit) = (sum.abs(), cells * F64(2 * units_per_cell * units_per_cell))
   if F64(area) != limit { return F64(area) < limit }
   (digits, exponent) = parts_of(limit)
   compare(to_big(area), digits, exponent) < 0

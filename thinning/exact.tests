@@ -2,25 +2,25 @@ fn path(pairs: [(F64, F64)]) -> List<Point> { pairs.map(((x, y)) => Point { x, y
 
 fn next_above(number: F64) -> F64 { F64.from_bits(number.bits() + 1) }
 
-const step = 1.0 / F64(steps)
+const unit = 1.0 / F64(units_per_cell)
 
 test "a tiny loop's area is exact, even in the far corner of the largest grid" {
   at = each(1.0, F64((1 << 25) - 2))
   diamond =
-    path([(at, at - step), (at + step, at), (at, at + step), (at - step, at), (at, at - step)])
+    path([(at, at - unit), (at + unit, at), (at, at + unit), (at - unit, at), (at, at - unit)])
   points = each(diamond, diamond.reversed())
-  expect not encloses_less(points, each(0.0, 5e-324, 2.0 * step * step))
-  expect encloses_less(points, each(next_above(2.0 * step * step), F64.max_value()))
+  expect not encloses_less(points, each(0.0, 5e-324, 2.0 * unit * unit))
+  expect encloses_less(points, each(next_above(2.0 * unit * unit), F64.max_value()))
 }
 
 test "an area that only rounds to the limit is under it" {
-  (width, height) = (1.0 + step, 1.0 - step)
+  (width, height) = (1.0 + unit, 1.0 - unit)
   points = path([(0.0, 0.0), (width, 0.0), (width, height), (0.0, height), (0.0, 0.0)])
   expect width * height == 1.0 and encloses_less(points, 1.0)
 }
 
 test "a point that's exactly at the tolerance is within it, and not within the next F64 down" {
-  scale = each(step, 1.0, 1_000_001.0 + step)
+  scale = each(unit, 1.0, 1_000_001.0 + unit)
   (x, y) = each((5.0, 15.0), (13.0, 9.0), (6.0, 3.0), (17.0, 16.0))
   [from, to, point] = path(
     [(6.0, 8.0), (12.0, 16.0), (x, y)].map(((i, j)) => (i * scale, j * scale))

@@ -1,10 +1,10 @@
 // What a thinned result has to be. Only claims use this.
 
 import ../tracing/bands { have_each_ring_once }
-import ../tracing/results { are_contours }
+import ../tracing/laws { are_contours }
 import ../tracing/rings { Rings }
 import ../tracing/shapes { Band, Line, Point }
-import ../tracing/sites { Grid }
+import ../tracing/sites_laws { Grid }
 import ./exact { Reach, encloses_less }
 
 // Some unthinned lines, and what's left of each.

@@ -6,12 +6,12 @@
 // There's no need to search for such a point. Every point of a line or of the rim is on a row or a
 // column of samples, and an unthinned stretch crosses those only at its own points. So each row and
 // column keeps its points in order. The area is empty just if its outline passes an even number of
-// times between each two neighbours there that aren't its own. To check that takes a step for each
-// point of the stretch, however large the area is, and however many lines are near.
+// times between each two neighbours there that aren't its own. Checking that takes a fixed time for
+// each point of the stretch, however large the area is, and however many lines are near.
 
 import ../tracing/mesh { RimEdge }
 import ../tracing/shapes { Line }
-import ../tracing/spacing { steps }
+import ../tracing/spacing { units_per_cell }
 import ./exact { Vector }
 
 // Each line's posts are together and in order, from its index in `starts`. The rim's come last.
@@ -37,16 +37,16 @@ pub fn Obstacles.new(lines: [Line], rim: [RimEdge]) -> Obstacles {
       (at, post) = (Vector.of(point), posts.size)
       posts.push(Post { at })
       if i == line.points.size - 1 and line.is_closed() { break }
-      if at.y % steps == 0 {
-        rows[at.y / steps].push(Entry { along: at.x, post })
+      if at.y % units_per_cell == 0 {
+        rows[at.y / units_per_cell].push(Entry { along: at.x, post })
       } else {
-        columns[at.x / steps].push(Entry { along: at.y, post })
+        columns[at.x / units_per_cell].push(Entry { along: at.y, post })
       }
     }
   }
 
   for edge in rim {
-    at = Vector { x: edge.x * steps, y: edge.y * steps }
+    at = Vector { x: edge.x * units_per_cell, y: edge.y * units_per_cell }
     rows[edge.y].push(Entry { along: at.x, post: posts.size })
     columns[edge.x].push(Entry { along: at.y, post: posts.size + 1 })
     posts.grow_by(2, Post { at })
@@ -156,7 +156,7 @@ fn goes_between(ends: [Vector; 2], pair: [Vector; 2]) -> Bool {
 // If the shortcut runs along a row or a column, returns another post that's on it.
 fn Obstacles.find_along(self, stretch: Stretch) -> Size? {
   (from, to) = (@posts[stretch.first].at, @posts[stretch.last].at)
-  is_along = if from.y % steps == 0 { from.y == to.y } else { from.x == to.x }
+  is_along = if from.y % units_per_cell == 0 { from.y == to.y } else { from.x == to.x }
   if not is_along { return none }
 
   var post = stretch.first

@@ -5,7 +5,7 @@ part bands_proofs
 import ./levels { Levels }
 import ./mesh { Mesh }
 import ./paths { Paths }
-import ./pieces { Pieces }
+import ./pieces_laws { Pieces }
 import ./rings { Piece, Rings }
 import ./shapes { Band, Line, Point, Polygon }
 

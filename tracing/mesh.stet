@@ -6,11 +6,11 @@ part mesh_laws, mesh_proofs
 import ./cell { Cell, Side, center_value }
 import ./levels { Levels }
 import ./shapes { Point }
-import ./sites { CellSide, Grid, Place, Site }
+import ./sites_laws { CellSide, Grid, Place, Site }
 import ./spacing
 
 // `next` is the index of the contour's next crossing, or none if the known data ends here. For
-// proofs, `position` is how many steps the point is from its edge's lower sample.
+// proofs, `position` is how many units the point is from its edge's lower sample.
 pub data Crossing {
   point: Point,
   level: Size,
@@ -96,7 +96,7 @@ pub fn Mesh.new<E>(
     invariant identical(sweep.levels, levels) and identical(sweep.mesh.grid.levels, levels)
     invariant sweep.has_reached(Place { x: 0, y: y - 1 }, none)
     invariant is_row(upper, y - 1, sweep.mesh.grid)
-    invariant are_placed(sweep.mesh.crossings, sweep.mesh.grid)
+    invariant are_interpolated(sweep.mesh.crossings, sweep.mesh.grid)
     invariant every place, _ in sweep.mesh.grid.samples {
       0 <= place.x < width and 0 <= place.y < y
     }
@@ -141,7 +141,7 @@ pub fn Mesh.new<E>(
       }
     }
 
-    prove are_placed(sweep.mesh.crossings, Grid { samples, levels })
+    prove are_interpolated(sweep.mesh.crossings, Grid { samples, levels })
     sweep.mesh.grid = proof_only(Grid { samples, levels })
     sweep.add_row(y - 1, lower, upper)
   }
@@ -208,10 +208,10 @@ fn Sweep.add_row(edit self, y: Int, lower: [Corner?], upper: [Corner?]) {
   proved require lower.size == @tops.size, upper.size == @tops.size
   proved require is_row(lower, y, grid), is_row(upper, y + 1, grid)
   proved require every place, _ in grid.samples { 0 <= place.x < lower.size }
-  proved require are_placed(@mesh.crossings, @mesh.grid)
+  proved require are_interpolated(@mesh.crossings, @mesh.grid)
 
   claim @has_reached(Place { x: 0, y: y + 1 }, none)
-  claim are_placed(@mesh.crossings, @mesh.grid)
+  claim are_interpolated(@mesh.crossings, @mesh.grid)
   claim identical(@mesh.grid, grid) and @tops.size == lower.size
 
   var last_right: Edge? = none
@@ -238,14 +238,14 @@ fn Sweep.pass_cell(edit self, x: Size, y: Int, corners: [Corner; 4], last_right:
     x < @tops.size,
     identical(@mesh.grid.levels, @levels)
   proved require are_corners(corners, place), @mesh.grid.cell(place) == cell_of(corners, @levels)
-  proved require are_placed(@mesh.crossings, @mesh.grid),
+  proved require are_interpolated(@mesh.crossings, @mesh.grid),
     every corner in corners { corner.is_of(@mesh.grid) }
 
   claim @has_reached(Place { x: x + 1, y }, result)
-  claim are_placed(@mesh.crossings, @mesh.grid)
+  claim are_interpolated(@mesh.crossings, @mesh.grid)
   claim identical(@mesh.grid, old @mesh.grid) and @tops.size == old @tops.size
 
-  proof sites.neighbours_agree(@mesh.grid, place)
+  proof sites_laws.neighbours_agree(@mesh.grid, place)
   [bottom, right, top, left] = @add_cell(corners, @tops[x], last_right)
   spec before = old @mesh
   spec (south, west) = (CellSide { cell: place, side: 0 }, CellSide { cell: place, side: 3 })
@@ -324,10 +324,11 @@ fn Sweep.add_cell(edit self, corners: [Corner; 4], below: Edge?, beside: Edge?) 
     edge.from == corners[0].band and edge.to == corners[3].band
   }
 
-  proved require are_placed(@mesh.crossings, @mesh.grid), identical(@mesh.grid.levels, @levels)
+  proved require are_interpolated(@mesh.crossings, @mesh.grid),
+    identical(@mesh.grid.levels, @levels)
   proved require every corner in corners { corner.is_of(@mesh.grid) }
 
-  claim are_placed(@mesh.crossings, @mesh.grid)
+  claim are_interpolated(@mesh.crossings, @mesh.grid)
   claim are_indexed(@mesh.crossings, @mesh.indexes) and are_covered(@mesh.cells, @mesh.indexes)
   claim are_linked(@mesh.crossings, @mesh.cells, @mesh.indexes)
   claim identical(@mesh.grid, before.grid)
@@ -351,9 +352,9 @@ fn Sweep.add_cell(edit self, corners: [Corner; 4], below: Edge?, beside: Edge?) 
   prove left.is_indexed(CellSide { cell: place, side: 3 }, @mesh.indexes)
   prove every site, i in before.indexes { @mesh.indexes.get(site) == i }
   prove are_linked(@mesh.crossings, before.cells, @mesh.indexes)
-  prove are_placed(@mesh.crossings, @mesh.grid)
+  prove are_interpolated(@mesh.crossings, @mesh.grid)
   @link_cell(corners, sides)
-  prove are_placed(@mesh.crossings, @mesh.grid)
+  prove are_interpolated(@mesh.crossings, @mesh.grid)
   @mesh.cells = proof_only(before.cells.with_entry(place, added))
   sides
 }
@@ -361,11 +362,12 @@ fn Sweep.add_cell(edit self, corners: [Corner; 4], below: Edge?, beside: Edge?) 
 fn Sweep.add_edge(edit self, from: Corner, to: Corner) -> Edge {
   proved require are_neighbours(from, to), are_indexed(@mesh.crossings, @mesh.indexes)
   proved require is_unused(side_between(from, to), @mesh.indexes)
-  proved require are_placed(@mesh.crossings, @mesh.grid), identical(@mesh.grid.levels, @levels)
+  proved require are_interpolated(@mesh.crossings, @mesh.grid),
+    identical(@mesh.grid.levels, @levels)
   proved require from.is_of(@mesh.grid), to.is_of(@mesh.grid)
 
   claim result.from == from.band and result.to == to.band
-  claim are_placed(@mesh.crossings, @mesh.grid)
+  claim are_interpolated(@mesh.crossings, @mesh.grid)
   claim are_indexed(@mesh.crossings, @mesh.indexes)
   claim @mesh.has_gained(old @mesh, side_between(from, to), result)
 
@@ -382,14 +384,20 @@ fn Sweep.add_crossings(edit self, low: Corner, high: Corner) {
     low.band < high.band,
     are_indexed(@mesh.crossings, @mesh.indexes),
     is_unused(side, @mesh.indexes)
-  proved require are_placed(@mesh.crossings, @mesh.grid), identical(@mesh.grid.levels, @levels)
+  proved require are_interpolated(@mesh.crossings, @mesh.grid),
+    identical(@mesh.grid.levels, @levels)
   proved require low.is_of(@mesh.grid), high.is_of(@mesh.grid)
 
-  claim are_placed(@mesh.crossings, @mesh.grid)
+  claim are_interpolated(@mesh.crossings, @mesh.grid)
   claim are_indexed(@mesh.crossings, @mesh.indexes)
   claim @mesh.has_gained(old @mesh, side, Edge { from: high.band, to: low.band, first })
 
-  spacing.place(@levels.values[low.band..high.band], low.value, high.value, edit @positions)
+  spacing.find_positions(
+    @levels.values[low.band..high.band],
+    low.value,
+    high.value,
+    edit @positions,
+  )
   for i, position in @positions {
     invariant @mesh.crossings.size == first + i
     invariant every crossing in @mesh.crossings {
@@ -404,7 +412,7 @@ fn Sweep.add_crossings(edit self, low: Corner, high: Corner) {
 
     point = Point { x: coordinate(low.x, high.x, position), y: coordinate(low.y, high.y, position) }
     spec site = Site { entry: side, level: low.band + i }
-    prove side.has_point(point, spacing.steps - position)
+    prove side.has_point(point, spacing.units_per_cell - position)
     prove site.holds(point)
     prove every j in 0..i { @positions[j] < position }
     @mesh.indexes = proof_only(@mesh.indexes.with_entry(site, @mesh.crossings.size))
@@ -419,7 +427,7 @@ fn Sweep.add_crossings(edit self, low: Corner, high: Corner) {
 
 // This is exact, given the limit on the grid's size.
 fn coordinate(from: Int, to: Int, position: Int) -> F64 {
-  F64(from * spacing.steps + (to - from) * position) / F64(spacing.steps)
+  F64(from * spacing.units_per_cell + (to - from) * position) / F64(spacing.units_per_cell)
 }
 
 fn Sweep.link_cell(edit self, corners: [Corner; 4], sides: [Edge; 4]) {

@@ -12,7 +12,7 @@ pub proof fn crossings_match_the_data(mesh: Mesh, site: Site) {
   }
 
   (ahead, behind) = (site.entry, site.entry.across())
-  sites.cells_show_crossings(mesh.grid, site)
+  sites_laws.cells_show_crossings(mesh.grid, site)
   prove if edge_at(mesh.cells, ahead) is some(edge) {
     edge.is_indexed(ahead, mesh.indexes) and edge.has(ahead, site) == mesh.grid.is_crossed(site)
       or edge.from <= edge.to
@@ -54,7 +54,7 @@ pub proof fn links_never_merge(mesh: Mesh, i: Size, j: Size) {
 
   // Links follow the grid's contours, which never merge.
   if mesh.crossings[i].next is some(next) {
-    sites.contours_never_merge(
+    sites_laws.contours_never_merge(
       mesh.grid,
       mesh.crossings[i].site,
       mesh.crossings[j].site,
@@ -79,7 +79,7 @@ pub proof fn links_in(mesh: Mesh, i: Size) {
 
   if mesh.grid.has_cell(site.entry.across().cell) {
     from = mesh.grid.site_before(site)
-    sites.contours_come_from_somewhere(mesh.grid, site)
+    sites_laws.contours_come_from_somewhere(mesh.grid, site)
     crossings_match_the_data(mesh, from)
   }
 }

@@ -96,11 +96,11 @@ pub spec fn are_linked(
 }
 
 // Each crossing is where its samples put it, and those on one edge are strictly in order of level.
-pub spec fn are_placed(crossings: [Crossing], grid: Grid) -> Bool {
+pub spec fn are_interpolated(crossings: [Crossing], grid: Grid) -> Bool {
   opaque
 
   (every crossing in crossings {
-    grid.places(crossing.site, crossing.point, crossing.position)
+    grid.interpolates(crossing.site, crossing.point, crossing.position)
   })
     and every a in crossings {
       every b in crossings {
@@ -275,7 +275,7 @@ pub spec fn Mesh.is_valid(self) -> Bool {
     and are_covered(@cells, @indexes)
     and are_linked(@crossings, @cells, @indexes)
     and is_rim_indexed(@rim, @rim_indexes, @cells)
-    and are_placed(@crossings, @grid)
+    and are_interpolated(@crossings, @grid)
     and (every place: Place { @cells.get(place)?.cell == @grid.cell(place) })
     and every side: CellSide {
       @rim_indexes.has(side) == (@cells.has(side.cell) and not @cells.has(side.across().cell))
@@ -283,7 +283,7 @@ pub spec fn Mesh.is_valid(self) -> Bool {
 }
 
 proof fn sweep_is_finished(mesh: Mesh, height: Int) {
-  require mesh.has_reached(Place { x: 0, y: height }), are_placed(mesh.crossings, mesh.grid)
+  require mesh.has_reached(Place { x: 0, y: height }), are_interpolated(mesh.crossings, mesh.grid)
   require every place, _ in mesh.grid.samples { place.y < height }
 
   claim mesh.is_valid()

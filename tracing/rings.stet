@@ -9,16 +9,15 @@ part rings_proofs
 import ./levels { Levels }
 import ./mesh { Edge, Mesh, RimEdge, is_rim_indexed }
 import ./paths { Paths }
-import ./pieces {
-  Pieces, Stretch, next_keeps_the_band, piece_has_a_stretch, pieces_never_merge,
-  stretch_has_a_piece,
+import ./pieces_laws {
+  Pieces, RimSpan, next_keeps_the_band, piece_has_a_span, pieces_never_merge, span_has_a_piece,
 }
-import ./rim {
+import ./rim_laws {
   facing_edge, is_pinch, left_turn, no_turn, pinches_come_in_pairs, right_turn, side_from, way_on,
   ways_on_keep_the_band,
 }
 import ./shapes { Line, Point }
-import ./sites { Place }
+import ./sites_laws { Place }
 
 // Pieces are numbered with the rim's first, and then the lower and upper side of each line.
 pub type Piece = Size
@@ -53,7 +52,7 @@ pub fn Rings.new(mesh: Mesh, paths: Paths) -> Rings {
   spec var pinched: List<Size> = []
   for index, rim in mesh.rim {
     invariant identical(rings.pieces(), all) and rings.ring_of.is_empty()
-    invariant are_linked_up_to(rings.next, all, Stretch { rim: index, passed: 0 })
+    invariant are_linked_up_to(rings.next, all, RimSpan { rim: index, passed: 0 })
     invariant are_pinches(pinches, pinched, all, index)
 
     rings.link_along(index)
@@ -69,7 +68,7 @@ pub fn Rings.new(mesh: Mesh, paths: Paths) -> Rings {
     proof one_more_link(
       rings.next,
       all,
-      Stretch { rim: index, passed: all.crossings_on(index) },
+      RimSpan { rim: index, passed: all.crossings_on(index) },
       last,
       next,
     )
@@ -138,10 +137,10 @@ fn end_of(rim: RimEdge) -> (Int, Int) {
 fn Rings.link_along(edit self, rim_index: Size) {
   spec all = (old self).pieces()
   proved require all.is_valid(), rim_index < @mesh.rim.size
-  proved require are_linked_up_to(@next, all, Stretch { rim: rim_index, passed: 0 })
+  proved require are_linked_up_to(@next, all, RimSpan { rim: rim_index, passed: 0 })
 
   claim identical(@pieces(), all)
-  claim are_linked_up_to(@next, all, Stretch {
+  claim are_linked_up_to(@next, all, RimSpan {
     rim: rim_index,
     passed: all.crossings_on(rim_index),
   })
@@ -150,7 +149,7 @@ fn Rings.link_along(edit self, rim_index: Size) {
   var last: Piece = rim_index
   for i in 0..edge.crossing_count() {
     (before, after) = @pieces_at(edge, i)
-    proof one_more_link(@next, all, Stretch { rim: rim_index, passed: i }, last, before)
+    proof one_more_link(@next, all, RimSpan { rim: rim_index, passed: i }, last, before)
     @next[last] = before
     last = after
   }
@@ -250,7 +249,7 @@ pub fn Rings.band(self, ring: Size, levels: Levels) -> Size {
 
   proof if ring < @starts.size { ring_keeps_its_band(self, ring) }
   proof if ring < @starts.size and @starts[ring] >= @mesh.rim.size {
-    pieces.line_is_at_its_level(@pieces(), (@starts[ring] - @mesh.rim.size) / 2)
+    pieces_laws.line_is_at_its_level(@pieces(), (@starts[ring] - @mesh.rim.size) / 2)
   }
 
   match @part(@starts[ring]) {

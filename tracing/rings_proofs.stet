@@ -11,40 +11,38 @@ spec fn are_paired(next: [Piece], pieces: Pieces) -> Bool {
     and next.all_distinct(to => to)
 }
 
-// Whether the pieces have been linked up to some stretch of the rim.
-spec fn are_linked_up_to(next: [Piece], pieces: Pieces, end: Stretch) -> Bool {
+// Whether the pieces have been linked up to some span of the rim.
+spec fn are_linked_up_to(next: [Piece], pieces: Pieces, end: RimSpan) -> Bool {
   next.size == pieces.count() and every piece, to in next {
-    is_done = pieces.stretch_after(piece) is some(stretch)
-      and (stretch.rim < end.rim or (stretch.rim == end.rim and stretch.passed < end.passed))
+    is_done = pieces.span_after(piece) is some(span)
+      and (span.rim < end.rim or (span.rim == end.rim and span.passed < end.passed))
     to == if is_done { pieces.next(piece) } else { piece }
   }
 }
 
-proof fn one_more_link(next: [Piece], pieces: Pieces, stretch: Stretch, piece: Piece, to: Piece) {
-  require pieces.is_valid(), pieces.has(stretch), are_linked_up_to(next, pieces, stretch)
-  require piece == pieces.into(stretch), to == pieces.out_of(stretch)
+proof fn one_more_link(next: [Piece], pieces: Pieces, span: RimSpan, piece: Piece, to: Piece) {
+  require pieces.is_valid(), pieces.has(span), are_linked_up_to(next, pieces, span)
+  require piece == pieces.into(span), to == pieces.out_of(span)
 
-  spec after = if stretch.passed < pieces.crossings_on(stretch.rim) {
-    Stretch { rim: stretch.rim, passed: stretch.passed + 1 }
+  spec after = if span.passed < pieces.crossings_on(span.rim) {
+    RimSpan { rim: span.rim, passed: span.passed + 1 }
   } else {
-    Stretch { rim: stretch.rim + 1, passed: 0 }
+    RimSpan { rim: span.rim + 1, passed: 0 }
   }
 
   claim piece < next.size and are_linked_up_to(next.with_item_at(piece, to), pieces, after)
 
-  stretch_has_a_piece(pieces, stretch)
+  span_has_a_piece(pieces, span)
   prove every other in 0..next.size {
-    if pieces.stretch_after(other) is some(found) {
-      pieces.has(found) and pieces.into(found) == other
-    }
+    if pieces.span_after(other) is some(found) { pieces.has(found) and pieces.into(found) == other }
   } by {
-    piece_has_a_stretch(pieces, other)
+    piece_has_a_span(pieces, other)
   }
 }
 
 proof fn links_pair_the_pieces(next: [Piece], pieces: Pieces) {
   require pieces.is_valid(),
-    are_linked_up_to(next, pieces, Stretch { rim: pieces.mesh.rim.size, passed: 0 })
+    are_linked_up_to(next, pieces, RimSpan { rim: pieces.mesh.rim.size, passed: 0 })
 
   claim are_paired(next, pieces)
   claim every piece, to in next { to == pieces.next(piece) }
@@ -64,7 +62,7 @@ proof fn links_pair_the_pieces(next: [Piece], pieces: Pieces) {
 spec fn is_pinch_of(pinch: Pinch, pieces: Pieces, index: Int) -> Bool {
   0 <= index < pieces.mesh.rim.size
     and is_pinch(pieces.mesh, index)
-    and pinch.last == pieces.into(Stretch { rim: index, passed: pieces.crossings_on(index) })
+    and pinch.last == pieces.into(RimSpan { rim: index, passed: pieces.crossings_on(index) })
     and way_on(pieces.mesh, index, right_turn) == pinch.other_way
 }
 
@@ -106,12 +104,12 @@ proof fn pinches_can_trade(pinches: [Pinch], edges: [Size], next: [Piece], piece
   prove every i, pinch in pinches {
     pinch.last < next.size
       and pinch.other_way < next.size
-      and pieces.stretch_after(pinch.last)
-        == Stretch { rim: edges[i], passed: pieces.crossings_on(edges[i]) }
+      and pieces.span_after(pinch.last)
+        == RimSpan { rim: edges[i], passed: pieces.crossings_on(edges[i]) }
       and way_on(pieces.mesh, edges[i], left_turn) == next[pinch.last]
       and pieces.band(pinch.other_way) == pieces.band(pinch.last)
   } by {
-    stretch_has_a_piece(pieces, Stretch { rim: edges[i], passed: pieces.crossings_on(edges[i]) })
+    span_has_a_piece(pieces, RimSpan { rim: edges[i], passed: pieces.crossings_on(edges[i]) })
     ways_on_keep_the_band(pieces.mesh, edges[i], right_turn)
   }
 

@@ -1,6 +1,7 @@
 // What tracing returns, and where that goes on a map.
 
-// Sample (x, y) is at the point (x, y).
+// On the grid, sample (x, y) is at the point (x, y). The calls that take a Placement return points
+// in its map's coordinates instead.
 pub data Point { x: F64, y: F64 }
 
 // A contour, which has higher ground on its left if y points up.

@@ -1,27 +1,28 @@
 // Where contours cross the edge between two neighbouring samples.
 //
-// A position is a whole number of steps from the lower sample. No two crossings share a position,
-// and none is on a sample, which is why contours never touch and no ring collapses to a line.
+// A unit is 2^-28 of a cell, and a position is a whole number of units from the lower sample. No
+// two crossings share a position, and none is on a sample, which is why contours never touch and no
+// ring collapses to a line.
 
 // An F64 has 53 bits. A position takes 28 of them, and leaves 25 for the sample's row or column.
-pub const steps = 1 << 28
+pub const units_per_cell = 1 << 28
 
 // Replaces `positions` with those of `levels`, which rise from above `low` up to at most `high`.
-pub fn place(levels: [F64], low: F64, high: F64, edit positions: List<Int>) {
-  require levels.size < steps, low.is_finite(), high.is_finite()
+pub fn find_positions(levels: [F64], low: F64, high: F64, edit positions: List<Int>) {
+  require levels.size < units_per_cell, low.is_finite(), high.is_finite()
   require levels.all(level => low < level <= high)
   proved require every i in 1..levels.size { levels[i - 1] < levels[i] }
 
   claim positions.size == levels.size
   claim are_apart(positions)
 
-  // A crossing is moved by at most a step for each level, and not at all unless one has to be.
+  // A crossing is moved by at most a unit for each level, and not at all unless one has to be.
   claim every i, level in levels { is_near(positions[i], level, low, high, levels.size) }
 
   claim if every i, level in levels {
     (if i == 0 { 0 } else { interpolate(levels[i - 1], low, high) })
       < interpolate(level, low, high)
-      < steps
+      < units_per_cell
   } {
     every i, level in levels { positions[i] == interpolate(level, low, high) }
   }
@@ -42,17 +43,18 @@ pub fn place(levels: [F64], low: F64, high: F64, edit positions: List<Int>) {
 }
 
 fn interpolate(level: F64, low: F64, high: F64) -> Int {
-  claim 0 <= result <= steps
+  claim 0 <= result <= units_per_cell
 
-  // It's the nearest step to the plain formula's answer, wherever that doesn't overflow.
+  // It's the nearest unit to the plain formula's answer, wherever that doesn't overflow.
   claim if low < level <= high and (high - low).is_finite() {
-    (F64(result) - (level - low) / (high - low) * F64(steps)).abs() <= 0.500001
+    (F64(result) - (level - low) / (high - low) * F64(units_per_cell)).abs() <= 0.500001
   }
 
   // Halving keeps the difference of huge samples finite, but would lose that of tiny ones.
   scale = if (high - low).is_finite() { 1.0 } else { 0.5 }
   fraction = (level * scale - low * scale) / (high * scale - low * scale)
-  (fraction * F64(steps) + 0.5).to_int(0, steps) else panic("a level is between its two samples")
+  (fraction * F64(units_per_cell) + 0.5).to_int(0, units_per_cell)
+    else panic("a level is between its two samples")
 }
 
 // Rounding never puts a higher level before a lower one.
@@ -71,14 +73,14 @@ proof fn interpolation_rises(a: F64, b: F64, low: F64, high: F64) {
   prove 0.0 <= rise_a <= rise_b <= span
   if span > 0.0 and span.is_finite() {
     prove rise_a / span <= rise_b / span
-    prove rise_a / span * F64(steps) <= rise_b / span * F64(steps)
-    prove rise_a / span * F64(steps) + 0.5 <= rise_b / span * F64(steps) + 0.5
+    prove rise_a / span * F64(units_per_cell) <= rise_b / span * F64(units_per_cell)
+    prove rise_a / span * F64(units_per_cell) + 0.5 <= rise_b / span * F64(units_per_cell) + 0.5
   }
 }
 
 // Moves positions off the samples and off each other.
 fn spread(edit positions: [Int]) {
-  require positions.size < steps
+  require positions.size < units_per_cell
 
   claim are_apart(positions)
   claim if are_apart(old positions) { positions == old positions }
@@ -97,7 +99,7 @@ fn spread(edit positions: [Int]) {
       }
     }
 
-    last_with_room = steps - (positions.size - i)
+    last_with_room = units_per_cell - (positions.size - i)
     previous = min(max(positions[i], previous + 1), last_with_room)
     positions[i] = previous
   }
@@ -111,11 +113,11 @@ pub spec fn is_near(position: Int, level: F64, low: F64, high: F64, slack: Int) 
 }
 
 pub spec fn are_apart(positions: [Int]) -> Bool {
-  (every position in positions { 0 < position < steps })
+  (every position in positions { 0 < position < units_per_cell })
     and every i in 1..positions.size { positions[i - 1] < positions[i] }
 }
 
 spec fn are_in_order(positions: [Int]) -> Bool {
-  (every position in positions { 0 <= position <= steps })
+  (every position in positions { 0 <= position <= units_per_cell })
     and every i in 1..positions.size { positions[i - 1] <= positions[i] }
 }

@@ -1,7 +1,7 @@
 // Audits a result's bands against rules 4 to 6 and 9 of NOTES.md, given that its lines are right.
 
 import contours { Contours, Line }
-import ../support/geometry { Exact, Segment, double_area, rings_of, segments_of, unit }
+import ../support/geometry { Exact, Segment, double_area, rings_of, segments_of, units_per_cell }
 import ../support/mismatch { Mismatch }
 import ./survey { GridEdge, Survey }
 
@@ -59,7 +59,7 @@ fn boundaries(survey: Survey, lines: [Line]) -> List<List<Segment>> {
 }
 
 fn corner(x: Int, y: Int, number: Int) -> Exact {
-  Exact { x: (x + [0, 1, 1, 0][number]) * unit, y: (y + [0, 0, 1, 1][number]) * unit }
+  Exact.at_sample(x + [0, 1, 1, 0][number], y + [0, 0, 1, 1][number])
 }
 
 fn audit_boundary(polygons: [List<List<Segment>>], boundary: [Segment]) {
@@ -119,7 +119,7 @@ fn audit_nesting(polygons: [List<List<Segment>>]) {
     for segment in rings.flat_map(ring => ring) {
       is_entry = segment.to.y < segment.from.y
       at = if is_entry { segment.to } else { segment.from }
-      if segment.from.y != segment.to.y and at.y % unit == 0 {
+      if segment.from.y != segment.to.y and at.y % units_per_cell == 0 {
         passages.push(Passage { at, is_entry, polygon })
       }
     }

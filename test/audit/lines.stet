@@ -4,7 +4,7 @@
 // order of level. The tests in tests/ check with exact geometry that such segments never meet.
 
 import contours { Line }
-import ../support/geometry { Exact, unit }
+import ../support/geometry { Exact, units_per_cell }
 import ../support/mismatch { Mismatch }
 import ./survey { GridEdge, Survey }
 import ./textbook { textbook_case }
@@ -60,8 +60,8 @@ fn audit_position(survey: Survey, edge: GridEdge, along: Int, level: F64) -> Int
   (some(a), some(b)) = (survey.grid.at(edge.x, edge.y), other)
     else fail Mismatch { message: "a line crosses {edge}, which has a missing sample" }
 
-  (low, high, position) = if a < b { (a, b, along) } else { (b, a, unit - along) }
-  error = (F64(position) - (level - low) / (high - low) * F64(unit)).abs()
+  (low, high, position) = if a < b { (a, b, along) } else { (b, a, units_per_cell - along) }
+  error = (F64(position) - (level - low) / (high - low) * F64(units_per_cell)).abs()
   if not (error <= 0.501 or error <= 0.501 + F64(survey.band_of(high) - survey.band_of(low))) {
     fail Mismatch { message: "{level} crosses {edge} {error} units from where it should" }
   }

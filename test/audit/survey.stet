@@ -2,7 +2,7 @@
 // whole results exactly, in about the time that it takes to read them, so they suit any size. They
 // share no code with the package.
 
-import ../support/geometry { Exact, unit }
+import ../support/geometry { Exact, units_per_cell }
 import ../support/grid { Grid }
 import ../support/mismatch { Mismatch }
 
@@ -25,12 +25,13 @@ pub fn GridEdge.of_side(x: Int, y: Int, side: Int) -> GridEdge {
 
 // Returns the edge that a point is strictly inside, and how many units it's along it.
 pub fn GridEdge.under(point: Exact) -> (GridEdge, Int) {
-  (across, up) = (point.x % unit, point.y % unit)
+  (across, up) = (point.x % units_per_cell, point.y % units_per_cell)
   if (across == 0) == (up == 0) {
     fail Mismatch { message: "{point} isn't between two samples" }
   }
 
-  (GridEdge { x: point.x / unit, y: point.y / unit, is_upright: up > 0 }, across + up)
+  (x, y) = (point.x / units_per_cell, point.y / units_per_cell)
+  (GridEdge { x, y, is_upright: up > 0 }, across + up)
 }
 
 pub fn GridEdge.index_in(self, grid: Grid) -> Size { 2 * (@y * grid.width + @x) + Int(@is_upright) }

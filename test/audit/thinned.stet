@@ -1,7 +1,7 @@
 // Audits thinned lines against the unthinned ones.
 
 import contours { Line, Point }
-import ../support/geometry { Exact, Segment, rings_of, segments_of, unit }
+import ../support/geometry { Exact, Segment, rings_of, segments_of, units_per_cell }
 import ../support/grid { Grid }
 import ../support/mismatch { Mismatch }
 
@@ -83,7 +83,7 @@ pub fn audit_clear(lines: [Line], rim: [List<Point>]) {
 }
 
 fn file_segments(points: [Point], is_rim: Bool, edit squares: Map<(Int, Int), List<Entry>>) {
-  width = 4 * unit
+  width = 4 * units_per_cell
   for segment in segments_of(points) {
     Segment { from, to } = segment
     for y in min(from.y, to.y) / width..=max(from.y, to.y) / width {

@@ -3,15 +3,23 @@
 
 import contours { Point, Polygon }
 
-// A point in fixed point, with this many units to a cell.
+// A point in whole units.
 pub data Exact { x: Int, y: Int }
 
-pub const unit = 1 << 28
+pub const units_per_cell = 1 << 28
 
 pub fn Exact.of(point: Point) -> Exact { Exact { x: to_units(point.x), y: to_units(point.y) } }
 
+pub fn Exact.at_sample(x: Int, y: Int) -> Exact {
+  Exact { x: x * units_per_cell, y: y * units_per_cell }
+}
+
+pub fn Exact.at_middle_of_cell(x: Int, y: Int) -> Exact {
+  Exact.of(Point { x: F64(x) + 0.5, y: F64(y) + 0.5 })
+}
+
 fn to_units(coordinate: F64) -> Int {
-  scaled = coordinate * F64(unit)
+  scaled = coordinate * F64(units_per_cell)
   if scaled != scaled.floor() { panic("{coordinate} isn't a whole number of units") }
   scaled.to_int() else panic("{coordinate} is out of range")
 }
@@ -73,6 +81,9 @@ pub fn are_disjoint(segments: [Segment]) -> Bool {
 
   true
 }
+
+// What `double_area` gives for one cell.
+pub const double_cell_area = 2 * units_per_cell * units_per_cell
 
 // This is twice the area of some rings, in square units. One that runs clockwise counts as
 // negative.

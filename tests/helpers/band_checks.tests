@@ -2,7 +2,8 @@
 
 import contours { Band, Contours, Polygon }
 import /test/support/geometry {
-  Exact, Segment, are_disjoint, boundary, double_area, rings_of, segments_of, unit, winding,
+  Exact, Segment, are_disjoint, boundary, double_area, double_cell_area, rings_of, segments_of,
+  units_per_cell, winding,
 }
 import /test/support/grid { Grid }
 
@@ -43,9 +44,12 @@ pub fn expect_shared_boundaries(grid: Grid, traced: Contours, band: Band) {
 
 fn is_along_rim(grid: Grid, segment: Segment) -> Bool {
   Segment { from, to } = segment
-  (x, y) = (min(from.x, to.x) / unit, min(from.y, to.y) / unit)
-  if from.x == to.x and from.x % unit == 0 { return grid.has_cell(x - 1, y) != grid.has_cell(x, y) }
-  from.y == to.y and from.y % unit == 0 and grid.has_cell(x, y - 1) != grid.has_cell(x, y)
+  (x, y) = (min(from.x, to.x) / units_per_cell, min(from.y, to.y) / units_per_cell)
+  if from.x == to.x and from.x % units_per_cell == 0 {
+    return grid.has_cell(x - 1, y) != grid.has_cell(x, y)
+  }
+
+  from.y == to.y and from.y % units_per_cell == 0 and grid.has_cell(x, y - 1) != grid.has_cell(x, y)
 }
 
 // The areas add up exactly, and a point is in one polygon if its cell is known, and otherwise none.
@@ -55,17 +59,18 @@ pub fn expect_tiling(grid: Grid, polygons: [List<Segment>]) {
   for y in -1..grid.height {
     for x in -1..grid.width {
       if grid.has_cell(x, y) { known_cells += 1 }
-      probes.add(Exact { x: x * unit, y: y * unit })
-      probes.add(Exact { x: x * unit + unit / 2, y: y * unit + unit / 2 })
+      probes.add(Exact.at_sample(x, y))
+      probes.add(Exact.at_middle_of_cell(x, y))
     }
   }
 
-  expect polygons.sum(polygon => double_area(polygon)) == 2 * known_cells * unit * unit
+  expect polygons.sum(polygon => double_area(polygon)) == known_cells * double_cell_area
 
   for polygon in polygons { probes.extend(polygon.map(segment => segment.from)) }
   for probe in probes {
     turns = polygons.map(polygon => winding(polygon, probe))
     expect turns.all(count => count >= 0)
-    expect turns.sum() == Int(grid.has_cell(probe.x.floor_div(unit), probe.y.floor_div(unit)))
+    expect turns.sum()
+      == Int(grid.has_cell(probe.x.floor_div(units_per_cell), probe.y.floor_div(units_per_cell)))
   }
 }

@@ -1,7 +1,7 @@
 // Checks lines by brute force, in exact arithmetic.
 
 import contours { Line, Point }
-import /test/support/geometry { Exact, Segment, are_disjoint, segments_of, unit }
+import /test/support/geometry { Exact, Segment, are_disjoint, segments_of, units_per_cell }
 import /test/support/grid { Grid }
 
 pub fn expect_line_rules(grid: Grid, lines: [Line]) {
@@ -16,9 +16,9 @@ pub fn expect_line_rules(grid: Grid, lines: [Line]) {
 
 // Whether a point has a known cell on one side and not on the other.
 fn is_on_rim(grid: Grid, point: Exact) -> Bool {
-  (x, y) = (point.x / unit, point.y / unit)
-  if point.x % unit == 0 { return grid.has_cell(x - 1, y) != grid.has_cell(x, y) }
-  point.y % unit == 0 and grid.has_cell(x, y - 1) != grid.has_cell(x, y)
+  (x, y) = (point.x / units_per_cell, point.y / units_per_cell)
+  if point.x % units_per_cell == 0 { return grid.has_cell(x - 1, y) != grid.has_cell(x, y) }
+  point.y % units_per_cell == 0 and grid.has_cell(x, y - 1) != grid.has_cell(x, y)
 }
 
 // Whether a line meets the rim only at its two ends.

@@ -1,7 +1,7 @@
 // Describes results in terms that an example can give.
 
 import contours { Band, Contours, Point }
-import /test/support/geometry { Segment, boundary, double_area, segments_of, unit }
+import /test/support/geometry { Segment, boundary, double_area, double_cell_area, segments_of }
 
 pub fn path_text(points: [Point]) -> Text { points.map(point => "{point.x},{point.y}").join(" ") }
 
@@ -17,4 +17,4 @@ pub fn areas(traced: Contours) -> List<F64> {
   traced.bands.map(band => area_inside(band.polygons.flat_map(boundary)))
 }
 
-fn area_inside(rings: [Segment]) -> F64 { F64(double_area(rings)) / F64(2 * unit * unit) }
+fn area_inside(rings: [Segment]) -> F64 { F64(double_area(rings)) / F64(double_cell_area) }

@@ -2,9 +2,9 @@
 
 import ./mesh { Edge, Mesh, crossings_match_the_data, links_in, links_out }
 import ./paths { Paths, is_line_of }
-import ./rim { next_edge }
+import ./rim_laws { next_edge }
 import ./shapes { Line, Point }
-import ./sites { Site }
+import ./sites_laws { Site }
 
 pub spec data Pieces { mesh: Mesh, paths: Paths }
 
@@ -13,15 +13,13 @@ pub spec fn Pieces.is_valid(self) -> Bool { @mesh.is_valid() and @paths.is_valid
 pub spec fn Pieces.count(self) -> Int { @mesh.rim.size + 2 * @paths.lines.size }
 
 // The part of a rim edge that comes after some number of its crossings.
-pub spec data Stretch { rim: Int, passed: Int }
+pub spec data RimSpan { rim: Int, passed: Int }
 
 pub spec fn Pieces.crossings_on(self, rim: Int) -> Int {
   if @mesh.rim.get(rim) is some(found) { (found.edge.to - found.edge.from).abs() } else { -1 }
 }
 
-pub spec fn Pieces.has(self, stretch: Stretch) -> Bool {
-  0 <= stretch.passed <= @crossings_on(stretch.rim)
-}
+pub spec fn Pieces.has(self, span: RimSpan) -> Bool { 0 <= span.passed <= @crossings_on(span.rim) }
 
 // The side of the line that's met i-th along an edge, and that's further along it.
 pub spec fn Pieces.side_beyond(self, edge: Edge, i: Int) -> Int {
@@ -34,26 +32,26 @@ pub spec fn Pieces.other_side(self, piece: Int) -> Int {
   if (piece - @mesh.rim.size) % 2 == 0 { piece + 1 } else { piece - 1 }
 }
 
-// The piece that ends where a stretch starts.
-pub spec fn Pieces.into(self, stretch: Stretch) -> Int {
-  if stretch.passed > 0 and @mesh.rim.get(stretch.rim) is some(found) {
-    @side_beyond(found.edge, stretch.passed - 1)
+// The piece that ends where a span starts.
+pub spec fn Pieces.into(self, span: RimSpan) -> Int {
+  if span.passed > 0 and @mesh.rim.get(span.rim) is some(found) {
+    @side_beyond(found.edge, span.passed - 1)
   } else {
-    stretch.rim
+    span.rim
   }
 }
 
-// The piece that starts where a stretch ends, with a left turn at any pinch.
-pub spec fn Pieces.out_of(self, stretch: Stretch) -> Int {
-  if stretch.passed == @crossings_on(stretch.rim) { return next_edge(@mesh, stretch.rim) else -1 }
-  @other_side(@into(Stretch { rim: stretch.rim, passed: stretch.passed + 1 }))
+// The piece that starts where a span ends, with a left turn at any pinch.
+pub spec fn Pieces.out_of(self, span: RimSpan) -> Int {
+  if span.passed == @crossings_on(span.rim) { return next_edge(@mesh, span.rim) else -1 }
+  @other_side(@into(RimSpan { rim: span.rim, passed: span.passed + 1 }))
 }
 
-// The stretch that starts where a piece ends. There's none after a closed line.
-pub spec fn Pieces.stretch_after(self, piece: Int) -> Stretch? {
+// The span that starts where a piece ends. There's none after a closed line.
+pub spec fn Pieces.span_after(self, piece: Int) -> RimSpan? {
   opaque
 
-  if piece < @mesh.rim.size { return Stretch { rim: piece, passed: 0 } }
+  if piece < @mesh.rim.size { return RimSpan { rim: piece, passed: 0 } }
   route = try @paths.routes.get((piece - @mesh.rim.size) / 2)
   first = try @mesh.crossings.get(try route.first())
   last = try @mesh.crossings.get(try route.last())
@@ -63,14 +61,14 @@ pub spec fn Pieces.stretch_after(self, piece: Int) -> Stretch? {
   index =
     try @mesh.rim_indexes.get(if is_above { last.site.entry.across() } else { first.site.entry })
   edge = (try @mesh.rim.get(index)).edge
-  Stretch {
+  RimSpan {
     rim: index,
     passed: if is_above { last.level + 1 - edge.from } else { edge.from - first.level },
   }
 }
 
 pub spec fn Pieces.next(self, piece: Int) -> Int {
-  if @stretch_after(piece) is some(stretch) { @out_of(stretch) } else { piece }
+  if @span_after(piece) is some(span) { @out_of(span) } else { piece }
 }
 
 // The band that a piece bounds.
@@ -112,32 +110,28 @@ pub proof fn line_is_at_its_level(pieces: Pieces, line: Size) {
   )
 }
 
-// Each stretch has its own piece that leads into it, in its own band.
-pub proof fn stretch_has_a_piece(pieces: Pieces, stretch: Stretch) {
-  require pieces.is_valid(), pieces.has(stretch)
+// Each span has its own piece that leads into it, in its own band.
+pub proof fn span_has_a_piece(pieces: Pieces, span: RimSpan) {
+  require pieces.is_valid(), pieces.has(span)
 
-  spec piece = pieces.into(stretch)
-  spec edge = pieces.mesh.rim[stretch.rim].edge
-  spec step = if edge.from < edge.to { 1 } else { -1 }
-  claim 0 <= piece < pieces.count() and (piece < pieces.mesh.rim.size) == (stretch.passed == 0)
-  claim pieces.stretch_after(piece) == stretch
+  spec piece = pieces.into(span)
+  spec edge = pieces.mesh.rim[span.rim].edge
+  spec rise = if edge.from < edge.to { 1 } else { -1 }
+  claim 0 <= piece < pieces.count() and (piece < pieces.mesh.rim.size) == (span.passed == 0)
+  claim pieces.span_after(piece) == span
   claim pieces.band(piece)
-    == if edge.from < edge.to { edge.from + stretch.passed } else { edge.from - stretch.passed }
-  claim if stretch.passed > 0 {
-    pieces.stretch_after(pieces.other_side(piece)) is not none
-      and pieces.band(pieces.other_side(piece)) == pieces.band(piece) - step
+    == if edge.from < edge.to { edge.from + span.passed } else { edge.from - span.passed }
+  claim if span.passed > 0 {
+    pieces.span_after(pieces.other_side(piece)) is not none
+      and pieces.band(pieces.other_side(piece)) == pieces.band(piece) - rise
   }
 
   Pieces { mesh, paths } = pieces
-  if stretch.passed > 0 {
-    side = mesh.rim[stretch.rim].cell_side()
-    rim.rim_edge_is_right(mesh, stretch.rim)
-    rim.rim_matches_the_data(mesh, side)
-    level = if edge.from < edge.to {
-      edge.from + stretch.passed - 1
-    } else {
-      edge.from - stretch.passed
-    }
+  if span.passed > 0 {
+    side = mesh.rim[span.rim].cell_side()
+    rim_laws.rim_edge_is_right(mesh, span.rim)
+    rim_laws.rim_matches_the_data(mesh, side)
+    level = if edge.from < edge.to { edge.from + span.passed - 1 } else { edge.from - span.passed }
 
     site = Site { entry: if edge.from < edge.to { side.across() } else { side }, level }
     at = edge.index_of(level)
@@ -190,41 +184,41 @@ proof fn line_has_ends(pieces: Pieces, line: Size) {
   }
 
   links_in(mesh, first)
-  rim.loose_ends_are_on_the_rim(mesh, first)
-  rim.loose_ends_are_on_the_rim(mesh, last)
+  rim_laws.loose_ends_are_on_the_rim(mesh, first)
+  rim_laws.loose_ends_are_on_the_rim(mesh, last)
 }
 
-pub proof fn piece_has_a_stretch(pieces: Pieces, piece: Int) {
+pub proof fn piece_has_a_span(pieces: Pieces, piece: Int) {
   require pieces.is_valid(), 0 <= piece < pieces.count()
 
-  claim if pieces.stretch_after(piece) is some(stretch) {
-    pieces.has(stretch) and pieces.into(stretch) == piece
+  claim if pieces.span_after(piece) is some(span) {
+    pieces.has(span) and pieces.into(span) == piece
   }
 
   if piece >= pieces.mesh.rim.size { line_has_ends(pieces, (piece - pieces.mesh.rim.size) / 2) }
 }
 
 // A piece leads to one in the same band, and only a side of a closed line is reached from no
-// stretch.
+// span.
 pub proof fn next_keeps_the_band(pieces: Pieces, piece: Int) {
   require pieces.is_valid(), 0 <= piece < pieces.count()
 
   spec next = pieces.next(piece)
   claim 0 <= next < pieces.count() and pieces.band(next) == pieces.band(piece)
-  claim (pieces.stretch_after(next) is none) == (pieces.stretch_after(piece) is none)
+  claim (pieces.span_after(next) is none) == (pieces.span_after(piece) is none)
 
-  piece_has_a_stretch(pieces, piece)
-  if pieces.stretch_after(piece) is some(stretch) {
-    stretch_has_a_piece(pieces, stretch)
-    if stretch.passed < pieces.crossings_on(stretch.rim) {
-      stretch_has_a_piece(pieces, Stretch { rim: stretch.rim, passed: stretch.passed + 1 })
+  piece_has_a_span(pieces, piece)
+  if pieces.span_after(piece) is some(span) {
+    span_has_a_piece(pieces, span)
+    if span.passed < pieces.crossings_on(span.rim) {
+      span_has_a_piece(pieces, RimSpan { rim: span.rim, passed: span.passed + 1 })
     } else {
-      rim.rim_is_loops(pieces.mesh, stretch.rim, stretch.rim)
+      rim_laws.rim_is_loops(pieces.mesh, span.rim, span.rim)
 
       // The next rim edge is one of these three.
-      rim.ways_on_keep_the_band(pieces.mesh, stretch.rim, rim.left_turn)
-      rim.ways_on_keep_the_band(pieces.mesh, stretch.rim, rim.no_turn)
-      rim.ways_on_keep_the_band(pieces.mesh, stretch.rim, rim.right_turn)
+      rim_laws.ways_on_keep_the_band(pieces.mesh, span.rim, rim_laws.left_turn)
+      rim_laws.ways_on_keep_the_band(pieces.mesh, span.rim, rim_laws.no_turn)
+      rim_laws.ways_on_keep_the_band(pieces.mesh, span.rim, rim_laws.right_turn)
     }
   }
 }
@@ -236,16 +230,16 @@ pub proof fn pieces_never_merge(pieces: Pieces, a: Int, b: Int) {
 
   next_keeps_the_band(pieces, a)
   next_keeps_the_band(pieces, b)
-  piece_has_a_stretch(pieces, a)
-  piece_has_a_stretch(pieces, b)
-  if pieces.stretch_after(a) is some(one) and pieces.stretch_after(b) is some(other) {
-    rim.rim_is_loops(pieces.mesh, one.rim, other.rim)
+  piece_has_a_span(pieces, a)
+  piece_has_a_span(pieces, b)
+  if pieces.span_after(a) is some(one) and pieces.span_after(b) is some(other) {
+    rim_laws.rim_is_loops(pieces.mesh, one.rim, other.rim)
     if one.passed < pieces.crossings_on(one.rim) {
-      stretch_has_a_piece(pieces, Stretch { rim: one.rim, passed: one.passed + 1 })
+      span_has_a_piece(pieces, RimSpan { rim: one.rim, passed: one.passed + 1 })
     }
 
     if other.passed < pieces.crossings_on(other.rim) {
-      stretch_has_a_piece(pieces, Stretch { rim: other.rim, passed: other.passed + 1 })
+      span_has_a_piece(pieces, RimSpan { rim: other.rim, passed: other.passed + 1 })
     }
   }
 }

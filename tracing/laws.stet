@@ -1,11 +1,11 @@
-// What a result has to be, in terms of the samples alone. The claims on `trace` and `lines` use it.
+// What a result has to be, in terms of the samples alone. Only claims use this.
 
 import ./bands { have_each_ring_once }
-import ./mesh { Crossing, Mesh, are_placed, crossings_match_the_data, links_in, links_out }
+import ./mesh { Crossing, Mesh, are_interpolated, crossings_match_the_data, links_in, links_out }
 import ./paths { Paths, is_line_of }
 import ./rings { Rings }
 import ./shapes { Band, Line }
-import ./sites { Grid, Site }
+import ./sites_laws { Grid, Site }
 
 // Some lines, and for each the sites that it passes through. `crossings` has each site's point.
 pub spec data Tracing { lines: List<Line>, routes: List<List<Site>>, crossings: List<Crossing> }
@@ -40,7 +40,7 @@ pub spec fn are_bands(bands: [Band], lines: [Line], grid: Grid) -> Bool {
 
 spec fn Tracing.is_of(self, grid: Grid) -> Bool {
   @routes.size == @lines.size
-    and are_placed(@crossings, grid)
+    and are_interpolated(@crossings, grid)
     and (every i, route in @routes { is_contour(@lines[i], route, @crossings, grid) })
     // Each site that should be crossed is on a line, and no site is on two.
     and (every site: Site {

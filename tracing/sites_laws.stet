@@ -3,7 +3,7 @@
 import ./cell { Cell, Side, center_value }
 import ./levels { Levels }
 import ./shapes { Point }
-import ./spacing { is_near, steps }
+import ./spacing { is_near, units_per_cell }
 
 // A sample, or the cell that has it as its least corner.
 pub spec data Place { x: Int, y: Int }
@@ -34,7 +34,7 @@ pub spec fn CellSide.across(self) -> CellSide {
 // missing.
 pub spec data Site { entry: CellSide, level: Size }
 
-// Whether a point is some steps along a side, from the corner where that starts.
+// Whether a point is some units along a side, from the corner where that starts.
 pub spec fn CellSide.has_point(self, point: Point, along: Int) -> Bool {
   start = @cell.corner(@side)
   (x, y) = match @side {
@@ -44,18 +44,20 @@ pub spec fn CellSide.has_point(self, point: Point, along: Int) -> Bool {
     else => (0, -along)
   }
 
-  is_at_step(point.x, start.x * steps + x) and is_at_step(point.y, start.y * steps + y)
+  is_at_unit(point.x, start.x * units_per_cell + x)
+    and is_at_unit(point.y, start.y * units_per_cell + y)
 }
 
-spec fn is_at_step(coordinate: F64, step: Int) -> Bool {
-  Int.min_value() <= step <= Int.max_value() and identical(coordinate, F64(step) / F64(steps))
+spec fn is_at_unit(coordinate: F64, unit: Int) -> Bool {
+  Int.min_value() <= unit <= Int.max_value()
+    and identical(coordinate, F64(unit) / F64(units_per_cell))
 }
 
-// Whether a point is on a site's edge, at a step that's strictly between the two samples.
+// Whether a point is on a site's edge, at a unit that's strictly between the two samples.
 pub spec fn Site.holds(self, point: Point) -> Bool {
   opaque
 
-  any along in 1..steps { @entry.has_point(point, along) }
+  any along in 1..units_per_cell { @entry.has_point(point, along) }
 }
 
 // The known samples.
@@ -114,11 +116,11 @@ pub spec fn Grid.is_crossed(self, site: Site) -> Bool {
     and not (level <= right)
 }
 
-// Whether a point is `position` steps from the lower sample of a site's edge, and that's where
-// interpolation puts the site's level, give or take a step for each level that crosses the edge.
-pub spec fn Grid.places(self, site: Site, point: Point, position: Int) -> Bool {
+// Whether a point is `position` units from the lower sample of a site's edge, and that's where
+// interpolation puts the site's level, give or take a unit for each level that crosses the edge.
+pub spec fn Grid.interpolates(self, site: Site, point: Point, position: Int) -> Bool {
   CellSide { cell, side } = site.entry
-  site.entry.has_point(point, steps - position)
+  site.entry.has_point(point, units_per_cell - position)
     and @levels.values.get(site.level) is some(level)
     and @samples.get(cell.corner(side)) is some(high)
     and @samples.get(cell.corner((side + 1) % 4)) is some(low)

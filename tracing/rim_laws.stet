@@ -4,7 +4,7 @@ import ./cell { Side }
 import ./mesh {
   Mesh, are_covered, crossings_match_the_data, edge_at, is_between_cells, is_rim_indexed, links_out,
 }
-import ./sites { CellSide, Grid, Place, Site }
+import ./sites_laws { CellSide, Grid, Place, Site }
 
 // Each is the number of quarter turns counterclockwise.
 pub const left_turn = 1
