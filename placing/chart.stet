@@ -15,6 +15,7 @@ import ./laws {
   are_placed_bands, are_placed_lines, is_accurate, is_placed_band, is_placed_path,
   is_placed_polygon,
 }
+import ./track { Track, edge_under, is_on_column }
 import ./turns { Turn }
 
 pub type Chart {
@@ -43,51 +44,33 @@ pub fn Chart.of(x: Axis, y: Axis, crossings: [Crossing], room: F64 = 0.0) -> Cha
   chart
 }
 
-// Returns the samples on either side of a crossing, with the lesser first.
-fn edge_under(point: Point) -> (Point, Point) {
-  (Point { x: point.x.floor(), y: point.y.floor() }, Point { x: point.x.ceil(), y: point.y.ceil() })
-}
-
 // Moves the crossings of one edge off its samples and off each other. They're in order, one way or
 // the other. Returns false if one would have to move too far.
 fn Chart.spread(edit self, run: [Crossing], room: F64) -> Bool {
   (first, last) = (run[0].point, run[run.size - 1].point)
-  (start, end) = edge_under(first)
-  is_upright = is_on_column(first)
-  axis = if is_upright { @y } else { @x }
+  var track = Track.under(first, @x, @y)
+  if last.x < first.x or last.y < first.y { track.turn_round() }
 
-  // Times this, ticks rise along the run.
-  sign = if (first.x <= last.x and first.y <= last.y) == (axis.step > 0.0) { 1 } else { -1 }
-  a = sign * axis.nearest(along(start, is_upright))
-  b = sign * axis.nearest(along(end, is_upright))
-  gap = max(1, min(axis.ticks_in(room).abs(), axis.slack / (2 * run.size)))
-  if (b - a).abs() < (run.size + 1) * gap { return false }
+  gap = max(1, min(track.axis.ticks_in(room).abs(), track.axis.slack / (2 * run.size)))
+  if track.end - track.start < (run.size + 1) * gap { return false }
 
-  var previous = min(a, b)
+  var position = track.start
   for i, crossing in run {
-    wanted = sign * axis.nearest(along(crossing.point, is_upright))
-    last_with_room = max(a, b) - (run.size - i) * gap
-    previous = min(max(wanted, previous + gap), last_with_room)
-    shift = sign * (previous - wanted)
-    if shift == 0 { continue }
-    if shift.abs() > axis.slack { return false }
-    @set_shift(crossing.point, shift)
+    wanted = track.nearest(crossing.point)
+    last_with_room = track.end - (run.size - i) * gap
+    position = min(max(wanted, position + gap), last_with_room)
+    if position == wanted { continue }
+    if (position - wanted).abs() > track.axis.slack { return false }
+    @move_to(track, crossing.point, position)
   }
 
   true
 }
 
-fn Chart.set_shift(edit self, crossing: Point, shift: Int) {
-  require shift.abs() <= if is_on_column(crossing) { @y.slack } else { @x.slack }
-
-  (x, y) = if is_on_column(crossing) { (0, shift) } else { (shift, 0) }
-  @shifts[Vector.of(crossing)] = Vector { x, y }
-}
-
-fn is_on_column(point: Point) -> Bool { point.x == point.x.floor() }
-
-fn along(point: Point, is_upright: Bool) -> F64 {
-  if is_upright { point.y } else { point.x }
+fn Chart.move_to(edit self, track: Track, crossing: Point, position: Int) {
+  shift = track.shift_to(crossing, position)
+  if shift.x.abs() > @x.slack or shift.y.abs() > @y.slack { panic("a shift is within the slack") }
+  @shifts[Vector.of(crossing)] = shift
 }
 
 // Returns where a sample or a crossing goes, in ticks.

@@ -95,38 +95,32 @@ fn find_corners(turns: [Turn], crossings: [Crossing]) -> Map<Vector, Size> {
 fn Chart.slide(edit self, crossings: [Crossing], index: Size, sign: Int, ticks: i128) -> Size {
   claim identical(@x, old @x) and identical(@y, old @y)
 
-  edge = edge_under(crossings[index].point)
-  is_upright = is_on_column(crossings[index].point)
-  axis = if is_upright { @y } else { @x }
+  var track = Track.under(crossings[index].point, @x, @y)
+  if track.sign != sign { track.turn_round() }
 
-  // These are all ticks times `sign`, so they rise in the direction of the move.
-  start = sign * @ticks_along(crossings[index].point, is_upright)
-  end = max(sign * @ticks_along(edge.0, is_upright), sign * @ticks_along(edge.1, is_upright))
-  var goal = Int(min(start + ticks, end))
+  start = @position_on(track, crossings[index].point)
+  var goal = Int(min(start + ticks, track.end))
 
-  is_next_ahead = crossing_on(edge, crossings, index + 1) is some(next)
-    and sign * @ticks_along(next, is_upright) > start
+  is_next_ahead =
+    crossing_on(track, crossings, index + 1) is some(next) and @position_on(track, next) > start
   way = if is_next_ahead { 1 } else { -1 }
   var pushed = List<Point>()
-  while crossing_on(edge, crossings, index + way * pushed.size) is some(point)
-      and start <= sign * @ticks_along(point, is_upright) < goal + pushed.size {
-    limit = min(sign * axis.nearest(along(point, is_upright)) + axis.slack, end - 1)
+  while crossing_on(track, crossings, index + way * pushed.size) is some(point)
+      and start <= @position_on(track, point) < goal + pushed.size {
+    limit = min(track.nearest(point) + track.axis.slack, track.end - 1)
     goal = min(goal, limit - pushed.size)
     pushed.push(point)
   }
 
-  for i, point in pushed {
-    @set_shift(point, sign * (goal + i) - axis.nearest(along(point, is_upright)))
-  }
-
+  for i, point in pushed { @move_to(track, point, goal + i) }
   pushed.size
 }
 
-fn crossing_on(edge: (Point, Point), crossings: [Crossing], index: Int) -> Point? {
+fn crossing_on(track: Track, crossings: [Crossing], index: Int) -> Point? {
   point = (try crossings.get(index)).point
-  if edge_under(point) == edge { point } else { none }
+  if track.has(point) { point } else { none }
 }
 
-fn Chart.ticks_along(self, point: Point, is_upright: Bool) -> Int {
-  if is_upright { @ticks(point).y } else { @ticks(point).x }
+fn Chart.position_on(self, track: Track, crossing: Point) -> Int {
+  track.position_of(@ticks(crossing))
 }
