@@ -6,7 +6,7 @@ pub module
 import ./placing/axis { Axis }
 import ./placing/chart { Chart }
 import ./placing/laws as placing_laws { are_placed_bands, are_placed_lines, is_placeable }
-import ./placing/map_lines
+import ./placing/map_lines { thin_for_map }
 import ./thinning/laws { are_remaining, are_thinned, are_thinned_bands }
 import ./thinning/thin
 import ./tracing/bands
@@ -126,11 +126,9 @@ pub fn trace<E>(
 
   claim if succeeds { are_by_level(result.lines) }
 
-  sorted = checked_levels(levels)
-  mesh = checked_mesh(width, height, sorted, sample)
-  paths = Paths.new(mesh, sorted)
-  filled = bands.fill(mesh, paths, sorted, paths.lines)
-  Contours { lines: lines_by_level(paths, proof_only(mesh)), bands: filled }
+  whole = trace_paths(checked_frame(width, height, levels), sample)
+  filled = whole.bands(whole.paths.lines)
+  Contours { lines: whole.into_lines(), bands: filled }
 }
 
 // Returns the same lines as `trace`, and saves the time and memory that the bands take.
@@ -166,9 +164,7 @@ pub fn lines<E>(
 
   claim if succeeds { are_by_level(result) }
 
-  sorted = checked_levels(levels)
-  mesh = checked_mesh(width, height, sorted, sample)
-  lines_by_level(Paths.new(mesh, sorted), proof_only(mesh))
+  trace_paths(checked_frame(width, height, levels), sample).into_lines()
 }
 
 // Does what `trace` does, and then leaves out the detail that a map can't show. The lines still
@@ -202,14 +198,7 @@ pub fn trace_thinned<E>(
 
   claim if succeeds { are_by_level(result.lines) }
 
-  check_thinning(thinning)
-  sorted = checked_levels(levels)
-  mesh = checked_mesh(width, height, sorted, sample)
-  paths = Paths.new(mesh, sorted)
-  proof tracing_laws.paths_are_contours(paths, mesh, paths.lines)
-  thinned = thin.lines(mesh, paths, thinning.tolerance, thinning.least_area)
-  filled = bands.fill(mesh, paths, sorted, thinned)
-  Contours { lines: remaining_by_level(thinned), bands: filled }
+  thinned_draft(width, height, levels, thinning, sample).into_contours()
 }
 
 // Returns the same lines as `trace_thinned`, and saves the time and memory that the bands take.
@@ -241,12 +230,7 @@ pub fn lines_thinned<E>(
 
   claim if succeeds { are_by_level(result) }
 
-  check_thinning(thinning)
-  sorted = checked_levels(levels)
-  mesh = checked_mesh(width, height, sorted, sample)
-  paths = Paths.new(mesh, sorted)
-  proof tracing_laws.paths_are_contours(paths, mesh, paths.lines)
-  remaining_by_level(thin.lines(mesh, paths, thinning.tolerance, thinning.least_area))
+  thinned_draft(width, height, levels, thinning, sample).into_lines()
 }
 
 // Returns what `trace_thinned` does, in a map's coordinates, and wound the same way there whatever
@@ -285,18 +269,10 @@ pub fn trace_placed<E>(
     }
   }
 
-  check_thinning(thinning)
-  sorted = checked_levels(levels)
-  (x, y) = checked_axes(width, height, placement)
-  mesh = checked_mesh(width, height, sorted, sample)
-  paths = Paths.new(mesh, sorted)
-  proof tracing_laws.paths_are_contours(paths, mesh, paths.lines)
-  var map = Chart.of(x, y, mesh.crossings) else fail PlacementProblem.levels_too_crowded
-  thinned = map_lines.thin_for_map(mesh, paths, thinning.tolerance, thinning.least_area, edit map)
-  filled = bands.fill(mesh, paths, sorted, thinned)
-  var traced = Contours { lines: remaining_by_level(thinned), bands: filled }
-  map.place_lines(edit traced.lines)
-  map.place_bands(edit traced.bands)
+  (draft, chart) = placed_draft(width, height, levels, placement, thinning, sample)
+  var traced = draft.into_contours()
+  chart.place_lines(edit traced.lines)
+  chart.place_bands(edit traced.bands)
   traced
 }
 
@@ -335,37 +311,95 @@ pub fn lines_placed<E>(
     }
   }
 
-  check_thinning(thinning)
-  sorted = checked_levels(levels)
-  (x, y) = checked_axes(width, height, placement)
-  mesh = checked_mesh(width, height, sorted, sample)
-  paths = Paths.new(mesh, sorted)
-  proof tracing_laws.paths_are_contours(paths, mesh, paths.lines)
-  var map = Chart.of(x, y, mesh.crossings) else fail PlacementProblem.levels_too_crowded
-  thinned = map_lines.thin_for_map(mesh, paths, thinning.tolerance, thinning.least_area, edit map)
-  var remaining = remaining_by_level(thinned)
-  map.place_lines(edit remaining)
+  (draft, chart) = placed_draft(width, height, levels, placement, thinning, sample)
+  var remaining = draft.into_lines()
+  chart.place_lines(edit remaining)
   remaining
 }
 
-fn remaining_by_level(take thinned: List<Line>) -> List<Line> {
-  claim are_remaining(result, old thinned) and are_by_level(result)
+// A grid's contours, before any are thinned.
+type Unthinned { levels: Levels, mesh: Mesh, paths: Paths }
 
-  var remaining = thinned
-  remaining.retain(line => not line.points.is_empty())
-  remaining.sort_by(line => line.level)
-  remaining
+// `drawn` has the points to draw each path with.
+fn Unthinned.bands(self, drawn: [Line]) -> List<Band> {
+  proved require @is_valid()
+
+  bands.fill(@mesh, @paths, @levels, drawn)
 }
 
-fn lines_by_level(take paths: Paths, mesh: ProofOnly<Mesh>) -> List<Line> {
-  proved require mesh.is_valid(), paths.is_valid(mesh)
+fn Unthinned.into_lines(take self) -> List<Line> {
+  spec before = old self
+  proved require @is_valid()
 
-  claim are_contours(result, mesh.grid) and is_permutation(result, (old paths).lines)
+  claim are_contours(result, before.mesh.grid) and is_permutation(result, before.paths.lines)
   claim are_by_level(result)
 
-  found = paths.into_lines_by_level()
-  proof tracing_laws.paths_are_contours(old paths, mesh, found)
+  found = by_level((take @paths).into_lines())
+  proof tracing_laws.paths_are_contours(before.paths, before.mesh, found)
   found
+}
+
+spec fn Unthinned.is_valid(self) -> Bool {
+  @mesh.is_valid() and @paths.is_valid(@mesh) and identical(@mesh.grid.levels, @levels)
+}
+
+// A grid's contours, and what thinning has left of each. A loop that has gone has no points.
+type Draft { whole: Unthinned, thinned: List<Line> }
+
+fn thinned_draft<E>(
+  width: Int,
+  height: Int,
+  levels: [F64],
+  thinning: Thinning,
+  sample: fn(Int, Int) -> F64? fails E,
+) -> Draft fails ThinningProblem | Problem | E {
+  check_thinning(thinning)
+  whole = trace_paths(checked_frame(width, height, levels), sample)
+  thinned = thin.lines(whole.mesh, whole.paths, thinning.tolerance, thinning.least_area)
+  Draft { whole, thinned }
+}
+
+// The draft is still on the grid, and the chart will put it on the map.
+fn placed_draft<E>(
+  width: Int,
+  height: Int,
+  levels: [F64],
+  placement: Placement,
+  thinning: Thinning,
+  sample: fn(Int, Int) -> F64? fails E,
+) -> (Draft, Chart) fails PlacementProblem | ThinningProblem | Problem | E {
+  check_thinning(thinning)
+  frame = checked_frame(width, height, levels)
+  (x, y) = checked_axes(frame, placement)
+  whole = trace_paths(frame, sample)
+  var chart = Chart.of(x, y, whole.mesh.crossings) else fail PlacementProblem.levels_too_crowded
+  Thinning { tolerance, least_area } = thinning
+  thinned = thin_for_map(whole.mesh, whole.paths, tolerance, least_area, edit chart)
+  (Draft { whole, thinned }, chart)
+}
+
+fn Draft.into_contours(take self) -> Contours {
+  proved require @whole.is_valid()
+
+  filled = @whole.bands(@thinned)
+  Contours { lines: @into_lines(), bands: filled }
+}
+
+fn Draft.into_lines(take self) -> List<Line> {
+  claim are_remaining(result, (old self).thinned) and are_by_level(result)
+
+  var remaining = take @thinned
+  remaining.retain(line => not line.points.is_empty())
+  by_level(remaining)
+}
+
+// Lines of one level keep their order.
+fn by_level(take unsorted: List<Line>) -> List<Line> {
+  claim is_permutation(result, old unsorted) and are_by_level(result)
+
+  var sorted = unsorted
+  sorted.sort_by(line => line.level)
+  sorted
 }
 
 // The limits are written out as README.md gives them, so that a slip in a constant is caught too.
@@ -394,53 +428,51 @@ fn check_thinning(thinning: Thinning) fails ThinningProblem {
   if not (0.0 <= thinning.least_area < F64.infinity()) { fail :bad_least_area }
 }
 
-fn checked_levels(levels: [F64]) -> Levels fails Problem {
+// A size and levels that are within the limits.
+type Frame { width: Size, height: Size, levels: Levels }
+
+fn checked_frame(width: Int, height: Int, levels: [F64]) -> Frame fails Problem {
   if levels.size > max_levels { fail :too_many_levels }
   if levels.find_where(level => not level.is_finite()) is some(i) { fail :level_not_finite(i) }
-  Levels.new(levels)
-}
-
-fn check_size(width: Int, height: Int) fails Problem {
   if not (0 <= width <= max_side and 0 <= height <= max_side) {
-    fail Problem.size_out_of_range(width, height)
+    fail :size_out_of_range(width, height)
   }
+
+  Frame { width, height, levels: Levels.new(levels) }
 }
 
-// The size comes first, so that a good placement isn't blamed for a bad one.
-fn checked_axes(width: Int, height: Int, placement: Placement) -> (Axis, Axis)
-    fails PlacementProblem | Problem {
-  check_size(width, height)
-  x = Axis.of(placement.origin.x, placement.step_x, width) else fail PlacementProblem.bad_placement
-  y = Axis.of(placement.origin.y, placement.step_y, height) else fail PlacementProblem.bad_placement
+fn checked_axes(frame: Frame, placement: Placement) -> (Axis, Axis) fails PlacementProblem {
+  x = Axis.of(placement.origin.x, placement.step_x, frame.width) else fail :bad_placement
+  y = Axis.of(placement.origin.y, placement.step_y, frame.height) else fail :bad_placement
   (x, y)
 }
 
-fn checked_mesh<E>(
-  width: Int,
-  height: Int,
-  levels: Levels,
-  sample: fn(Int, Int) -> F64? fails E,
-) -> Mesh fails Problem | E {
-  claim if succeeds { result.is_valid() and identical(result.grid.levels, levels) }
-  claim if succeeds { result.grid.has_samples(width, height, sample) }
-  claim if succeeds { 0 <= width <= max_side and 0 <= height <= max_side }
-  claim if 0 <= width <= max_side and 0 <= height <= max_side {
-    never fails :size_out_of_range(_, _)
+fn trace_paths<E>(take frame: Frame, sample: fn(Int, Int) -> F64? fails E) -> Unthinned
+    fails Problem | E {
+  spec width = (old frame).width
+  spec height = (old frame).height
+  claim if succeeds {
+    result.is_valid() and identical(result.levels, (old frame).levels)
   }
 
-  claim not fails :too_many_levels and not fails :level_not_finite(_)
-  claim if 0 <= width <= max_side and 0 <= height <= max_side {
-    succeeds == are_usable(width, height, sample)
-  }
+  claim if succeeds { result.mesh.grid.has_samples(width, height, sample) }
+  claim if succeeds { are_contours(result.paths.lines, result.mesh.grid) }
+  claim not fails :too_many_levels
+    and not fails :level_not_finite(_)
+    and not fails :size_out_of_range(_, _)
+  claim succeeds == are_usable(width, height, sample)
 
-  check_size(width, height)
-  Mesh.new(width, height, levels, (x, y) => {
+  mesh = Mesh.new(frame.width, frame.height, frame.levels, (x, y) => {
     value = try sample(x, y)
     if not value.is_finite() { fail NotFinite { x, y } }
     value
   }) catch NotFinite { x, y } {
     fail Problem.sample_not_finite(x, y)
   }
+
+  paths = Paths.new(mesh, frame.levels)
+  proof tracing_laws.paths_are_contours(paths, mesh, paths.lines)
+  Unthinned { levels: take frame.levels, mesh, paths }
 }
 
 // With a type of its own, this is plainly the only refusal that the sweep can make.

@@ -58,13 +58,7 @@ pub fn Paths.line_of(self, crossing: Size) -> Size {
   @line_indexes[crossing] else panic("every crossing is on a line")
 }
 
-pub fn Paths.into_lines_by_level(take self) -> List<Line> {
-  claim is_permutation(result, (old self).lines)
-
-  var lines = take @lines
-  lines.sort_by(line => line.level)
-  lines
-}
+pub fn Paths.into_lines(take self) -> List<Line> { take @lines }
 
 fn Paths.follow(edit self, mesh: Mesh, levels: Levels, start: Size) {
   spec before = old self
