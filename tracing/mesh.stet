@@ -69,13 +69,31 @@ type Sweep {
   positions: List<Int> = [],
 }
 
-// Each sample has to be finite, or none.
+// Each sample has to be finite, or none. The claims on `sweep_grid` say what this returns.
 pub fn Mesh.new<E>(
   width: Size,
   height: Size,
   levels: Levels,
   sample: fn(Int, Int) -> F64? fails E,
 ) -> Mesh fails E {
+  // Passing a constant saves the loop from testing it at each sample.
+  if width < 2 or height < 2 {
+    sweep_grid(width, height, levels, sample, has_cells: false)
+  } else {
+    sweep_grid(width, height, levels, sample, has_cells: true)
+  }
+}
+
+// With no cells, no row has to be kept. Each sample is still asked for, since that can fail.
+inline fn sweep_grid<E>(
+  width: Size,
+  height: Size,
+  levels: Levels,
+  sample: fn(Int, Int) -> F64? fails E,
+  has_cells: Bool,
+) -> Mesh fails E {
+  proved require has_cells == (width >= 2 and height >= 2)
+
   claim if succeeds { result.is_valid() and identical(result.grid.levels, levels) }
   claim if succeeds { result.grid.has_samples(width, height, sample) }
   claim if every x: Size {
@@ -86,16 +104,19 @@ pub fn Mesh.new<E>(
     succeeds
   }
 
-  if width < 2 or height < 2 { return Mesh.without_cells(width, height, levels, sample) }
-
+  row_size = if has_cells { width } else { 0 }
   mesh = Mesh { grid: proof_only(Grid { samples: SpecMap<Place, F64>(), levels }) }
-  var sweep = Sweep { levels, mesh, tops: List<Edge?>.filled(width, none) }
-  var lower = List<Corner?>.filled(width, none), upper = List<Corner?>.filled(width, none)
+  var sweep = Sweep { levels, mesh, tops: List<Edge?>.filled(row_size, none) }
+  var lower = List<Corner?>.filled(row_size, none), upper = List<Corner?>.filled(row_size, none)
   for y in 0..height {
-    invariant lower.size == width and upper.size == width and sweep.tops.size == width
+    invariant lower.size == row_size and upper.size == row_size and sweep.tops.size == row_size
     invariant identical(sweep.levels, levels) and identical(sweep.mesh.grid.levels, levels)
-    invariant sweep.has_reached(Place { x: 0, y: y - 1 }, none)
-    invariant is_row(upper, y - 1, sweep.mesh.grid)
+    invariant if has_cells {
+      sweep.has_reached(Place { x: 0, y: y - 1 }, none) and is_row(upper, y - 1, sweep.mesh.grid)
+    } else {
+      identical(sweep.mesh, Mesh { grid: sweep.mesh.grid })
+    }
+
     invariant are_interpolated(sweep.mesh.crossings, sweep.mesh.grid)
     invariant every place, _ in sweep.mesh.grid.samples {
       0 <= place.x < width and 0 <= place.y < y
@@ -111,7 +132,8 @@ pub fn Mesh.new<E>(
     swap(edit lower, edit upper)
     spec var samples = sweep.mesh.grid.samples
     for x in 0..width {
-      invariant upper.size == width and is_row(upper[..x], y, Grid { samples, levels })
+      invariant upper.size == row_size
+      invariant if has_cells { is_row(upper[..x], y, Grid { samples, levels }) }
       invariant every place, _ in samples {
         0 <= place.x < width and 0 <= place.y and place.is_before(Place { x, y })
       }
@@ -127,7 +149,10 @@ pub fn Mesh.new<E>(
       }
 
       known = sample(x, y)
-      upper[x] = known.map(value => Corner { x, y, value, band: levels.band_of(value) })
+      if has_cells {
+        upper[x] = known.map(value => Corner { x, y, value, band: levels.band_of(value) })
+      }
+
       spec samples = if known is some(value) {
         samples.with_entry(Place { x, y }, value)
       } else {
@@ -143,62 +168,17 @@ pub fn Mesh.new<E>(
 
     prove are_interpolated(sweep.mesh.crossings, Grid { samples, levels })
     sweep.mesh.grid = proof_only(Grid { samples, levels })
-    sweep.add_row(y - 1, lower, upper)
+    if has_cells { sweep.add_row(y - 1, lower, upper) }
   }
 
   // A row of missing samples closes the rim along the top.
-  lower.fill(none)
-  sweep.add_row(height - 1, upper, lower)
-  proof sweep_is_finished(sweep.mesh, height)
+  if has_cells {
+    lower.fill(none)
+    sweep.add_row(height - 1, upper, lower)
+    proof sweep_is_finished(sweep.mesh, height)
+  }
+
   take sweep.mesh
-}
-
-// With no cells, no row has to be kept. Each sample is still asked for, since that can fail.
-fn Mesh.without_cells<E>(
-  width: Size,
-  height: Size,
-  levels: Levels,
-  sample: fn(Int, Int) -> F64? fails E,
-) -> Mesh fails E {
-  require width < 2 or height < 2
-
-  claim if succeeds { result.is_valid() and identical(result.grid.levels, levels) }
-  claim if succeeds { result.grid.has_samples(width, height, sample) }
-  claim if every x: Size {
-    every y: Size {
-      if x < width and y < height { sample(x, y) succeeds }
-    }
-  } {
-    succeeds
-  }
-
-  spec var samples = SpecMap<Place, F64>()
-  for y in 0..height {
-    invariant Grid { samples, levels }.has_samples(width, y, sample)
-
-    for x in 0..width {
-      invariant every place, _ in samples {
-        0 <= place.x < width and 0 <= place.y and place.is_before(Place { x, y })
-      }
-
-      invariant every i in 0..width {
-        every j in 0..=y {
-          if Place { x: i, y: j }.is_before(Place { x, y }) {
-            sample(i, j) succeeds and identical(samples.get(Place { x: i, y: j }), sample(i, j))
-          }
-        }
-      }
-
-      known = sample(x, y)
-      spec samples = if known is some(value) {
-        samples.with_entry(Place { x, y }, value)
-      } else {
-        samples
-      }
-    }
-  }
-
-  Mesh { grid: proof_only(Grid { samples, levels }) }
 }
 
 // Adds the cells between the rows y and y + 1.
